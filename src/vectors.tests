@@ -1,0 +1,41 @@
+test "a length is right at any scale" {
+  scale = each(1e-310, 1e-200, 1.0, 1e200, 1e307)
+  expect (length([3.0 * scale, -4.0 * scale]) / scale).is_near(5.0, 1e-12)
+}
+
+test "a vector with a bad item has no finite length" {
+  bad = each(F64.nan(), F64.infinity(), -F64.infinity())
+  expect not length([0.0, bad, 1.0]).is_finite()
+}
+
+test "normalizing returns the old length, and leaves zero alone" {
+  var vector = [0.0, -2.0], zero = [0.0, 0.0]
+  expect normalize(edit vector) == 2.0 and vector == [0.0, -1.0]
+  expect normalize(edit zero) == 0.0 and zero == [0.0, 0.0]
+}
+
+// Small whole numbers, so that sums are exact in any order.
+fn whole_numbers(rows: Size, columns: Size) -> List<List<F64>> {
+  List.filled_by(rows, i => List.filled_by(columns, j => F64((i * 7 + j * j) % 11 - 5)))
+}
+
+test "combinations match plain sums, on both sides of a stripe's edge" {
+  size = each(1, 19, stripe_size, 2 * stripe_size + 37)
+  count = each(1, 4, 7)
+  before = whole_numbers(count, size)
+  weights = whole_numbers(each(0, 1, count), count)
+  var after = copy before
+  recombine(edit after, weights)
+
+  for i, row in weights {
+    var plain = List.filled(size, 0.0), added = List.filled(size, 0.0)
+    for at in 0..size {
+      for j in 0..count { plain[at] += row[j] * before[j][at] }
+    }
+
+    add_combination(edit added, row, before)
+    expect after[i] == plain and added == plain
+  }
+
+  expect after[weights.size..] == before[weights.size..]
+}
