@@ -49,6 +49,11 @@ pub simd fn add_multiple(edit target: [F64], weight: F64, vector: [F64]) {
   for i in 0..target.size { target[i] += weight * vector[i] }
 }
 
+// Makes the target perpendicular to a vector of length 1.
+pub fn remove_component(edit target: [F64], direction: [F64]) {
+  add_multiple(edit target, -dot(target, direction), direction)
+}
+
 // Adds weights[i] * vectors[i] to the target, for each i.
 pub fn add_combination(edit target: [F64], weights: [F64], vectors: [List<F64>]) {
   require weights.size == vectors.size

@@ -1,0 +1,141 @@
+// The perpendicular vectors that the search works in, and the operator's projection on them.
+
+import random
+import ./dense
+import ./pair { Pair }
+import ./vectors
+
+// With the active vectors as the columns of V, and apart from what lies along the locked ones,
+//
+//     A * V = V * projection + next * transpose(coupling)
+//
+// So an eigenpair of the small projection gives an approximate one of A, called a Ritz pair.
+pub type Basis {
+  pub readonly dimension: Size,
+  pub readonly limit: Size,
+  // Finished pairs. They never change, and all the other vectors are kept perpendicular to them.
+  pub readonly locked: List<Pair> = [],
+  pub readonly active: List<List<F64>> = [],
+  // The vector to multiply next. It's none if the last product led nowhere new.
+  next: List<F64>?,
+  // The lower triangle.
+  projection: List<List<F64>> = [],
+  coupling: List<F64> = [],
+  rng: random.Rng,
+}
+  claim @locked.size + @active.size + Int(@next is not none) <= @limit
+
+// `weights` combine the active vectors into the pair's vector. `estimate` is what its residual
+// would be without rounding, if the locked pairs were exact.
+pub data Ritz { value: F64, weights: List<F64>, estimate: F64 }
+
+// Callers often fill their starting vector from `random.new(0)`. A stream of our own keeps us from
+// drawing that same vector again.
+const random_stream = 0x1a2c_2050
+
+// `start` has to be finite, and not zero.
+pub fn Basis.new(start: [F64], limit: Size) -> Basis {
+  require limit >= 1
+
+  var next = copy start
+  vectors.divide(edit next, vectors.largest_magnitude(start))
+  _ = vectors.normalize(edit next)
+  Basis { dimension: start.size, limit, next, rng: random.stream(0, random_stream) }
+}
+
+// How many vectors it holds.
+pub fn Basis.size(self) -> Int { @locked.size + @active.size + Int(@next is not none) }
+
+// A step needs room for the vector that it multiplies and for the next, unless there can't be one.
+pub fn Basis.can_grow(self) -> Bool {
+  used = @locked.size + @active.size
+  used < @dimension and min(used + 2, @dimension) <= @limit
+}
+
+// Takes one Lanczos step, with one product. If that fails, the step can be tried again.
+pub fn Basis.grow<E>(edit self, multiply: fn([F64], edit [F64]) fails E) {
+  require @can_grow()
+
+  if @next is none { @next = @random_direction() }
+  var product = pair.apply(multiply, @next else panic("it was just drawn"))
+  newest = @next.take() else panic("it was just drawn")
+
+  var row = copy @coupling
+  row.push(vectors.dot(newest, product))
+  @active.push(newest)
+  vectors.add_combination(edit product, row.map(weight => -weight), @active)
+  @projection.push(row)
+  @coupling = List.filled(@active.size, 0.0)
+
+  if @locked.size + @active.size < @dimension {
+    remainder = orthonormalize(edit product, @locked, @active)
+    @coupling[@active.size - 1] = remainder
+    if remainder > 0.0 { @next = product }
+  }
+}
+
+// They're in no particular order.
+pub fn Basis.ritz_pairs(self) -> List<Ritz> {
+  dense.eigenpairs(@projection).map(found => {
+    estimate = vectors.dot(@coupling, found.vector).abs()
+    Ritz { value: found.value, weights: found.vector, estimate }
+  })
+}
+
+pub fn Basis.vector_of(self, ritz: Ritz) -> List<F64> {
+  var vector = List.filled(@dimension, 0.0)
+  vectors.add_combination(edit vector, ritz.weights, @active)
+  vector
+}
+
+// A thick restart: the active vectors become those of the given Ritz pairs, in order.
+pub fn Basis.restart(edit self, kept: [Ritz]) {
+  require kept.size <= @active.size
+
+  vectors.recombine(edit @active, kept.map(ritz => ritz.weights))
+  @active.truncate(kept.size)
+  @coupling = kept.map(ritz => vectors.dot(@coupling, ritz.weights))
+  @projection = List.filled_by(kept.size, i => List.filled(i, 0.0) + [kept[i].value])
+}
+
+// Replaces the first active vector by the pair that was measured from it, just after a restart.
+pub fn Basis.lock_first(edit self, take finished: Pair) {
+  require @active.size >= 1
+
+  _ = @active.remove(0)
+  _ = @coupling.remove(0)
+  _ = @projection.remove(0)
+  for edit row in @projection { _ = row.remove(0) }
+  @locked.push(finished)
+}
+
+// One draw is all but certain to do, as long as the basis doesn't span the whole space.
+const max_draws = 100
+
+fn Basis.random_direction(edit self) -> List<F64> {
+  for _ in 0..max_draws {
+    var vector = List.filled_by(@dimension, _ => 2.0 * @rng.float() - 1.0)
+    if orthonormalize(edit vector, @locked, @active) > 0.0 { return vector }
+  }
+
+  panic("random vectors don't all lie in a proper subspace")
+}
+
+// A pass that leaves this much of a vector has left it perpendicular, to within rounding.
+const clean_fraction = 0.7
+const max_passes = 3
+
+// Makes a vector perpendicular to the others and of length 1, and returns the length of the part of
+// it that was perpendicular. If that's 0, the vector is of no use.
+fn orthonormalize(edit vector: [F64], locked: [Pair], active: [List<F64>]) -> F64 {
+  var remainder = vectors.normalize(edit vector)
+  for _ in 0..max_passes {
+    for finished in locked { vectors.remove_component(edit vector, finished.vector) }
+    for other in active { vectors.remove_component(edit vector, other) }
+    fraction = vectors.normalize(edit vector)
+    remainder *= fraction
+    if fraction >= clean_fraction { return remainder }
+  }
+
+  0.0
+}

@@ -1,0 +1,61 @@
+fn stretch(diagonal: [F64], x: [F64], edit y: [F64]) {
+  for i, item in diagonal { y[i] = item * x[i] }
+}
+
+// Checks that the vectors are perpendicular, and the equation that's given above the type.
+fn Basis.expect_sound(self, diagonal: [F64]) {
+  var held = @locked.map(finished => finished.vector) + @active
+  if @next is some(next) { held.push(next) }
+  expect held.size == @size() and held.size <= @limit
+  for i, a in held {
+    for j, b in held { expect (vectors.dot(a, b) - F64(Int(i == j))).abs() <= 1e-13 }
+  }
+
+  for i, vector in @active {
+    var rest = List.filled(@dimension, 0.0)
+    stretch(diagonal, vector, edit rest)
+    for j, other in @active {
+      vectors.add_multiple(edit rest, -@projection[max(i, j)][min(i, j)], other)
+    }
+
+    if @next is some(next) { vectors.add_multiple(edit rest, -@coupling[i], next) }
+    for finished in @locked { vectors.remove_component(edit rest, finished.vector) }
+    expect vectors.length(rest) <= 1e-12
+  }
+}
+
+type Step = grow | grow_fully | restart(u8) | lock
+
+// With so few different values, the products soon lead nowhere new.
+test "any steps leave the basis sound" (steps: List<Step>, values: [u8; 8], room: u8) {
+  diagonal = values.map(value => F64(value % 5))
+  var basis = Basis.new(List.filled(8, 1.0), 2 + Int(room % 8))
+  for step in steps {
+    match step {
+      :grow => if basis.can_grow() { basis.grow((x, edit y) => stretch(diagonal, x, edit y)) }
+      :grow_fully => while basis.can_grow() {
+        basis.grow((x, edit y) => stretch(diagonal, x, edit y))
+      }
+      :restart(kept) => basis.restart(basis.ritz_pairs().first_items(kept % 8))
+      :lock => if not basis.active.is_empty() {
+        basis.restart(basis.ritz_pairs())
+        basis.lock_first(Pair.measure((x, edit y) => stretch(diagonal, x, edit y), basis.active[0]))
+      }
+    }
+
+    basis.expect_sound(diagonal)
+  }
+}
+
+test "a Ritz pair's estimate is its residual" {
+  diagonal = List.filled_by(30, i => F64(i))
+  var basis = Basis.new(List.filled(30, each(5e-324, 1.0, 1e308)), 6)
+  while basis.can_grow() { basis.grow((x, edit y) => stretch(diagonal, x, edit y)) }
+  expect basis.size() == 6 and basis.ritz_pairs().size == 5
+
+  for ritz in basis.ritz_pairs() {
+    measured = Pair.measure((x, edit y) => stretch(diagonal, x, edit y), basis.vector_of(ritz))
+    expect measured.value.is_near(ritz.value, 1e-12)
+    expect measured.residual.is_near(ritz.estimate, 1e-12)
+  }
+}
