@@ -4,7 +4,7 @@
 pub type End = largest | smallest
 
 // Grows as a value gets closer to this end.
-internal fn End.extremity(self, value: F64) -> F64 {
+pub fn End.extremity(self, value: F64) -> F64 {
   match self {
     :largest => value
     :smallest => -value

@@ -1,0 +1,62 @@
+import lanczos { End, Request }
+import ./model { Matrix, random_vector }
+
+test "it finds a chain's slowest and fastest modes, with a basis much smaller than the chain" {
+  chain = Matrix.chain(60)
+  request = Request { count: 4, end: each(End.all), tolerance: 1e-10, basis_limit: 14 }
+  chain.expect_solved(request, chain.find(random_vector(60, 1), request))
+}
+
+test "largest and smallest go by sign, and not by magnitude" {
+  matrix = Matrix.diagonal([-9.0, 1.0, 0.0, 3.0, -2.0])
+  request = Request { count: 2, end: each(End.all), tolerance: 1e-12 }
+  matrix.expect_solved(request, matrix.find([1.0; 5], request))
+}
+
+test "every count and limit works on a tiny matrix" {
+  size = each(1..=6)
+  count = each(1..=size)
+  basis_limit = each(min(count + 2, size), size, Int.max_value())
+  chain = Matrix.chain(size)
+  request = Request { count, end: :smallest, tolerance: 1e-12, basis_limit }
+  chain.expect_solved(request, chain.find(random_vector(size, 2), request))
+}
+
+test "the operator's scale doesn't matter" {
+  scale = each(1e-280, 1e-20, 1e20, 1e280)
+  matrix = Matrix.with_spectrum(List.filled_by(30, i => scale * F64(i - 10)), 3)
+  request = Request { count: 3, end: each(End.all), tolerance: scale * 1e-10, basis_limit: 12 }
+  matrix.expect_solved(request, matrix.find(random_vector(30, 3), request))
+}
+
+test "many locked pairs don't keep the last ones from a loose tolerance" {
+  matrix = Matrix.diagonal(List.filled_by(60, i => F64(i)))
+  request = Request { count: 30, end: :smallest, tolerance: 1e-2, basis_limit: 36 }
+  matrix.expect_solved(request, matrix.find(random_vector(60, 4), request))
+}
+
+test "a generous limit isn't filled when the pairs come easily" {
+  matrix = Matrix.diagonal([100.0, 50.0] + List.filled_by(198, i => F64(i) / 200.0))
+  request = Request { count: 2, end: :largest, tolerance: 1e-9, basis_limit: 200 }
+  matrix.expect_solved(request, matrix.find(random_vector(200, 5), request, budget: 50))
+}
+
+test "an operator that isn't symmetric gets no false pairs" {
+  // This turns each plane by a right angle, so it has no real eigenvector.
+  request = Request { count: 2, end: :largest, tolerance: 1e-6 }
+  solution = lanczos.find((x, edit y) => {
+    for i in 0..x.size by 2 { (y[i], y[i + 1]) = (-x[i + 1], x[i]) }
+  }, random_vector(30, 6), request, 200)
+
+  expect solution.missing == 2 and not solution.pairs.any(pair => pair.is_converged)
+}
+
+test "a bad request is refused before any product" {
+  request = Request { count: 3, end: :largest, tolerance: 1e-9 }
+  expect lanczos.find(
+    (_, edit _y) => panic("it was called"),
+    [1.0, 1.0],
+    request,
+    10,
+  ) fails lanczos.BadRequest.count_out_of_range(2)
+}

@@ -1,0 +1,98 @@
+// Plain matrices with known spectra, and checks that use nothing of the package's arithmetic.
+
+import lanczos { End, Request, Solution }
+import math { pi }
+import random
+
+pub data Matrix { rows: List<List<F64>>, spectrum: List<F64> }
+
+pub fn Matrix.multiply(self, x: [F64], edit y: [F64]) {
+  for i, row in @rows { y[i] = dot(row, x) }
+}
+
+pub fn Matrix.diagonal(spectrum: [F64]) -> Matrix {
+  rows = square(spectrum.size, (i, j) => if i == j { spectrum[i] } else { 0.0 })
+  Matrix { rows, spectrum }
+}
+
+// A dense matrix with the given eigenvalues, whose eigenvectors are those of a random reflection.
+pub fn Matrix.with_spectrum(spectrum: [F64], seed: u32) -> Matrix {
+  size = spectrum.size
+  normal = random_vector(size, Int(seed) + 1000)
+  squares = dot(normal, normal)
+  axes = square(size, (i, j) => F64(Int(i == j)) - 2.0 * normal[i] * normal[j] / squares)
+  scaled = square(size, (i, j) => axes[i][j] * spectrum[j])
+  Matrix { rows: square(size, (i, j) => dot(scaled[max(i, j)], axes[min(i, j)])), spectrum }
+}
+
+// Equal masses in a row, joined by springs and fixed at both ends.
+pub fn Matrix.chain(size: Size) -> Matrix {
+  Matrix {
+    rows: square(size, (i, j) => if i == j { 2.0 } else { -F64(Int((i - j).abs() == 1)) }),
+    spectrum: List.filled_by(size, k => 2.0 - 2.0 * (pi * F64(k + 1) / F64(size + 1)).cos()),
+  }
+}
+
+pub fn random_vector(size: Size, seed: Int) -> List<F64> {
+  var rng = random.new(seed)
+  List.filled_by(size, _ => rng.normal())
+}
+
+fn square(size: Size, item: fn(Int, Int) -> F64) -> List<List<F64>> {
+  List.filled_by(size, i => List.filled_by(size, j => item(i, j)))
+}
+
+fn dot(a: [F64], b: [F64]) -> F64 {
+  var total = 0.0
+  for i, x in a { total += x * b[i] }
+  total
+}
+
+fn Matrix.scale(self) -> F64 {
+  var scale = F64.smallest_normal()
+  for value in @spectrum { scale = max(scale, value.abs()) }
+  scale
+}
+
+// What has to hold of any solution, finished or not.
+pub fn Matrix.expect_honest(self, request: Request, solution: Solution) {
+  pairs = solution.pairs
+  expect pairs.size <= request.count
+  expect solution.missing == request.count - pairs.count(pair => pair.is_converged)
+
+  scale = @scale()
+  for at, pair in pairs {
+    errors = List.filled_by(@rows.size, i => {
+      (dot(@rows[i], pair.vector) - pair.value * pair.vector[i]) / scale
+    })
+
+    expect dot(errors, errors).sqrt().is_near(pair.residual / scale, 1e-14)
+    if pair.is_converged { expect pair.residual <= request.tolerance }
+
+    expect dot(pair.vector, pair.vector).is_near(1.0, 1e-14)
+    for earlier in pairs[..at] {
+      expect dot(earlier.vector, pair.vector).is_near(0.0, 1e-12)
+      expect is_in_order(request.end, earlier.value, pair.value)
+    }
+  }
+}
+
+fn is_in_order(end: End, first: F64, second: F64) -> Bool {
+  match end {
+    :largest => first >= second
+    :smallest => first <= second
+  }
+}
+
+pub fn Matrix.expect_solved(self, request: Request, solution: Solution) {
+  @expect_honest(request, solution)
+  expect solution.missing == 0
+
+  var expected = copy @spectrum
+  expected.sort_by(value => if request.end == :largest { -value } else { value })
+  for i, pair in solution.pairs { expect pair.value.is_near(expected[i], request.tolerance) }
+}
+
+pub fn Matrix.find(self, start: [F64], request: Request, budget: Size = 20_000) -> Solution {
+  lanczos.find((x, edit y) => @multiply(x, edit y), start, request, budget)
+}
