@@ -11,6 +11,7 @@ const review_interval = 20
 pub type Search {
   pub readonly request: Request,
   pub readonly basis: Basis,
+  pub readonly products: Int = 0,
   // How many of the first active vectors look converged, and are waiting to be measured.
   candidates: Size = 0,
   // The number of active vectors at which to look at the Ritz pairs, if the basis isn't full first.
@@ -32,6 +33,7 @@ pub fn Search.missing(self) -> Int { @request.count - @basis.locked.size }
 pub fn Search.step<E>(edit self, multiply: fn([F64], edit [F64]) fails E) {
   require @missing() > 0
 
+  @products += 1
   if @candidates > 0 {
     return @try_to_lock(Pair.measure(multiply, @basis.active[0]))
   }
@@ -41,6 +43,26 @@ pub fn Search.step<E>(edit self, multiply: fn([F64], edit [F64]) fails E) {
 
   @basis.grow(multiply)
   if not @basis.can_grow() or @basis.active.size >= @review_at { @review() }
+}
+
+// How many of the missing pairs have an approximation.
+pub fn Search.guess_count(self) -> Int { min(@missing(), @basis.active.size) }
+
+// Measures the best few approximations, with one product each. The search goes on unaffected.
+pub fn Search.measure_guesses<E>(
+  edit self,
+  multiply: fn([F64], edit [F64]) fails E,
+  count: Size,
+) -> List<Pair> {
+  require count <= @guess_count()
+
+  var guesses = List<Pair>()
+  for ritz in @ranked()[..count] {
+    @products += 1
+    guesses.push(Pair.measure(multiply, @basis.vector_of(ritz)))
+  }
+
+  guesses
 }
 
 // The Ritz pairs, most extreme first.

@@ -1,0 +1,89 @@
+import lanczos { BadProduct, Request }
+import ./model { Matrix, random_vector }
+
+const chain = Matrix.chain(24)
+const start = random_vector(24, 1)
+const request = Request { count: 3, end: :smallest, tolerance: 1e-8, basis_limit: 10 }
+
+test "every budget is kept, and is only left unspent when nothing is missing" {
+  for budget in 0..chain.find(start, request).products() + 5 {
+    var calls = 0
+    solution = lanczos.find((x, edit y) => {
+      calls += 1
+      chain.multiply(x, edit y)
+    }, start, request, budget)
+
+    chain.expect_honest(request, solution)
+    expect calls == solution.products() and calls <= budget
+    expect solution.missing == 0 or calls == budget
+    expect solution.basis_size() <= 10
+  }
+}
+
+test "a budget that ends early gives approximations with their residuals" {
+  solution = chain.find(start, request, budget: 12)
+  expect solution.missing == 3 and solution.pairs.size == 3
+  expect solution.pairs.all(pair => not pair.is_converged and 1e-8 < pair.residual < 1.0)
+}
+
+test "any pauses lead to the very same pairs as one run" (budgets: List<u8>) {
+  var solution = chain.find(start, request, budget: 0)
+  for budget in budgets {
+    solution.resume((x, edit y) => chain.multiply(x, edit y), budget % 16)
+    chain.expect_honest(request, solution)
+  }
+
+  solution.resume((x, edit y) => chain.multiply(x, edit y), 1000)
+  expect solution.pairs == chain.find(start, request).pairs
+}
+
+test "one product at a time wastes nothing" {
+  whole = chain.find(start, request)
+  var solution = chain.find(start, request, budget: 0)
+  for _ in 0..whole.products() { solution.resume((x, edit y) => chain.multiply(x, edit y), 1) }
+  chain.expect_solved(request, solution)
+}
+
+test "a finished solution makes no more products" {
+  var solution = chain.find(start, request)
+  solution.resume((_, edit _y) => panic("it was called"), 100)
+  chain.expect_solved(request, solution)
+}
+
+data Unplugged {}
+
+test "the search survives an operator that fails or returns NaN at any call" {
+  whole = chain.find(start, request)
+  is_nan = each(false, true)
+  var solution = chain.find(start, request, budget: 0), failures = 0
+
+  // Each try makes one good product, and then a bad one.
+  while solution.missing > 0 {
+    var calls = 0
+    solution.resume((x, edit y) => {
+      calls += 1
+      chain.multiply(x, edit y)
+      if calls == 2 {
+        if is_nan { y[5] = F64.nan() } else { fail Unplugged {} }
+      }
+    }, 1000) catch e {
+      expect (e is BadProduct(_)) == is_nan
+      failures += 1
+    }
+
+    chain.expect_honest(request, solution)
+  }
+
+  expect failures == whole.products() - 1
+  expect solution.pairs == whole.pairs
+}
+
+test "a tolerance that rounding rules out leaves good approximations, and says they're missing" {
+  size = each(3, 24)
+  matrix = Matrix.chain(size)
+  hopeless = Request { ..request, tolerance: 1e-30 }
+  solution = matrix.find(random_vector(size, 2), hopeless, budget: 600)
+  matrix.expect_honest(hopeless, solution)
+  expect solution.missing == 3 and solution.pairs.size == 3
+  expect solution.pairs.all(pair => pair.residual <= 1e-13)
+}
