@@ -56,7 +56,12 @@ pub fn Basis.can_grow(self) -> Bool {
 pub fn Basis.grow<E>(edit self, multiply: fn([F64], edit [F64]) fails E) {
   require @can_grow()
 
-  if @next is none { @next = @random_direction() }
+  if @next is none {
+    var drawn = List.filled(@dimension, 0.0)
+    @add_noise(edit drawn)
+    @next = drawn
+  }
+
   var product = pair.apply(multiply, @next else panic("it was just drawn"))
   newest = @next.take() else panic("it was just drawn")
 
@@ -109,13 +114,29 @@ pub fn Basis.lock_first(edit self, take finished: Pair) {
   @locked.push(finished)
 }
 
+// Gives a locked pair's direction back to the search.
+pub fn Basis.unlock(edit self, at: Size) { _ = @locked.remove(at) }
+
+// Drops the active vectors, and adds enough noise to the next one to put every direction in it.
+pub fn Basis.start_afresh(edit self) {
+  require @locked.size < min(@dimension, @limit)
+
+  @active.clear()
+  @projection.clear()
+  @coupling.clear()
+  var next = @next.take() else List.filled(@dimension, 0.0)
+  @add_noise(edit next)
+  @next = next
+}
+
 // One draw is all but certain to do, as long as the basis doesn't span the whole space.
 const max_draws = 100
 
-fn Basis.random_direction(edit self) -> List<F64> {
+// Leaves the vector of length 1, and perpendicular to the locked and active ones.
+fn Basis.add_noise(edit self, edit vector: [F64]) {
   for _ in 0..max_draws {
-    var vector = List.filled_by(@dimension, _ => 2.0 * @rng.float() - 1.0)
-    if orthonormalize(edit vector, @locked, @active) > 0.0 { return vector }
+    for edit x in vector { x += 2.0 * @rng.float() - 1.0 }
+    if orthonormalize(edit vector, @locked, @active) > 0.0 { return }
   }
 
   panic("random vectors don't all lie in a proper subspace")

@@ -1,9 +1,16 @@
 // Decides when to grow the basis, when to restart it and which pairs to lock. It moves one product
 // at a time, so it can stop anywhere.
+//
+// Lanczos iteration sees only one copy of a repeated value, and nothing that's perpendicular to its
+// start. So the last pair is always found by a fresh search from a random vector. If that turns up
+// something better than a locked pair, the worse one is unlocked, and the last place is searched
+// for again. Looking for one pair more than was asked would do as well, but that pair may lie in a
+// cluster that takes far longer than the wanted ones.
 
 import ./basis { Basis, Ritz }
 import ./pair { Pair }
 import ./request { Request }
+import ./vectors
 
 // The fewest steps between two reviews of a basis that has room. A review takes cubic time.
 const review_interval = 20
@@ -20,14 +27,30 @@ pub type Search {
 
 pub fn Search.new(start: [F64], request: Request) -> Search {
   request.check(start)
-  Search {
+  var search = Search {
     request,
     basis: Basis.new(start, min(request.limit(), start.size)),
     review_at: request.count + review_interval,
   }
+
+  if search.is_on_last_pair() { search.start_afresh() }
+  search
 }
 
 pub fn Search.missing(self) -> Int { @request.count - @basis.locked.size }
+
+// How many pairs may be locked before the fresh search for the last one.
+fn Search.quota(self) -> Int {
+  if @request.trusts_start { @request.count } else { @request.count - 1 }
+}
+
+fn Search.is_on_last_pair(self) -> Bool { @basis.locked.size == @quota() and @missing() > 0 }
+
+fn Search.start_afresh(edit self) {
+  @basis.start_afresh()
+  @candidates = 0
+  @schedule_review()
+}
 
 // Makes exactly one product. If that fails, the step can be tried again.
 pub fn Search.step<E>(edit self, multiply: fn([F64], edit [F64]) fails E) {
@@ -73,18 +96,43 @@ fn Search.ranked(self) -> List<Ritz> {
 // Restarts the basis if it's full, or if it has pairs to lock.
 fn Search.review(edit self) {
   ranked = @ranked()
-  wanted = min(@missing(), ranked.size)
+  @unlock_outranked(ranked)
+  lockable = min(max(@quota() - @basis.locked.size, 1), ranked.size)
 
   // Pairs are locked from the end inward, so that an easy one can't take a harder one's place.
   threshold = locking_threshold(@request)
-  @candidates = ranked[..wanted].find_where(ritz => ritz.estimate > threshold) else wanted
+  @candidates = ranked[..lockable].find_where(ritz => ritz.estimate > threshold) else lockable
 
   // Keeping the runners-up too widens the gap that sets the speed of convergence.
   if @candidates > 0 or not @basis.can_grow() {
-    @basis.restart(ranked[..wanted + (ranked.size - wanted) / 2])
+    needed = @guess_count()
+    @basis.restart(ranked[..needed + (ranked.size - needed) / 2])
   }
 
+  @schedule_review()
+}
+
+fn Search.schedule_review(edit self) {
   @review_at = @basis.active.size * 5 / 4 + @missing() + review_interval
+}
+
+// Each Ritz value vouches for a true one that's at least as extreme, even before it converges. So
+// a locked pair that enough of them beat has no place in the quota.
+fn Search.unlock_outranked(edit self, ranked: [Ritz]) {
+  end = @request.end
+
+  // Values this close are tied. Without it, copies of one value could displace each other forever.
+  rounding = 100.0 * F64.epsilon() * vectors.largest_magnitude(ranked.map(ritz => ritz.value))
+  margin = max(@request.tolerance / 2.0, rounding)
+
+  while @basis.locked.find_min_by(finished => end.extremity(finished.value)) is some(worst) {
+    bar = end.extremity(@basis.locked[worst].value) + margin
+    if @basis.locked.size + ranked.count(ritz => end.extremity(ritz.value) > bar) <= @quota() {
+      return
+    }
+
+    @basis.unlock(worst)
+  }
 }
 
 // The errors of locked pairs leak into the residuals of later ones, which can't correct them.
@@ -101,4 +149,5 @@ fn Search.try_to_lock(edit self, take measured: Pair) {
 
   @basis.lock_first(finished)
   @candidates -= 1
+  if @is_on_last_pair() { @start_afresh() }
 }

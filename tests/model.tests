@@ -33,6 +33,18 @@ pub fn Matrix.chain(size: Size) -> Matrix {
   }
 }
 
+// The Laplacian of a graph that's made of separate rings. It has a 0 for each ring, and nearly all
+// of its other values come twice in each.
+pub fn Matrix.rings(count: Size, ring_size: Size) -> Matrix {
+  rows = square(count * ring_size, (i, j) => {
+    are_joined = i / ring_size == j / ring_size and [1, ring_size - 1].has((i - j).abs())
+    if i == j { 2.0 } else { -F64(Int(are_joined)) }
+  })
+
+  spectrum = List.filled_by(rows.size, k => 2.0 - 2.0 * (2.0 * pi * F64(k) / F64(ring_size)).cos())
+  Matrix { rows, spectrum }
+}
+
 pub fn random_vector(size: Size, seed: Int) -> List<F64> {
   var rng = random.new(seed)
   List.filled_by(size, _ => rng.normal())

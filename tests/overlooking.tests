@@ -1,0 +1,81 @@
+// The cases where plain Lanczos iteration returns true pairs that aren't the extreme ones.
+
+import lanczos { End, Request }
+import ./model { Matrix, random_vector }
+
+test "every copy of a repeated value is found, even from a start that's an eigenvector" {
+  rings = Matrix.rings(3, 16)
+  request = Request { count: each(1, 3, 7), end: each(End.all), tolerance: 1e-8, basis_limit: 14 }
+  rings.expect_solved(request, rings.find([1.0; 48], request))
+}
+
+test "a symmetric start doesn't hide the antisymmetric modes" {
+  chain = Matrix.chain(40)
+  request = Request { count: each(1, 2, 4), end: each(End.all), tolerance: 1e-8, basis_limit: 12 }
+  chain.expect_solved(request, chain.find([1.0; 40], request))
+}
+
+test "a start that's exactly the runner-up doesn't win" {
+  matrix = Matrix.diagonal([1.0, 1.001] + List.filled_by(48, i => F64(i) / 50.0))
+  request = Request { count: 1, end: :largest, tolerance: 1e-6 }
+  matrix.expect_solved(request, matrix.find([1.0] + List.filled(49, 0.0), request))
+}
+
+test "a multiple of the identity has as many pairs as are asked for" {
+  matrix = Matrix.diagonal(List.filled(30, each(0.0, 1.0, -7.0)))
+  request = Request { count: each(1, 5, 30), end: each(End.all), tolerance: 1e-12 }
+  matrix.expect_solved(request, matrix.find([1.0; 30], request))
+}
+
+test "nothing is missing only once the right pairs are in hand" {
+  rings = Matrix.rings(3, 12)
+  request = Request { count: 4, end: :smallest, tolerance: 1e-8, basis_limit: 8 }
+  var solution = rings.find(random_vector(36, 1), request, budget: 0)
+  while solution.missing > 0 {
+    solution.resume((x, edit y) => rings.multiply(x, edit y), 7)
+    rings.expect_honest(request, solution)
+    expect solution.basis_size() <= 8 and solution.products() < 5000
+  }
+
+  rings.expect_solved(request, solution)
+}
+
+test "a trusted start that's nearly right saves most of the work" {
+  chain = Matrix.chain(60)
+  request = Request { count: 1, end: :smallest, tolerance: 1e-8, basis_limit: 8 }
+  cold = chain.find([1.0; 60], request)
+  warm = chain.find(cold.pairs[0].vector, Request { ..request, trusts_start: true })
+  chain.expect_solved(request, warm)
+  expect warm.products() * 5 < cold.products()
+}
+
+type Start = ones | first_axis | drawn
+
+test "any spectrum with ties is solved" (
+  values: [u8; 16],
+  seed: u32,
+  count: u8,
+  room: u8,
+  end: End,
+  start: Start,
+  is_diagonal: Bool,
+  is_loose: Bool,
+) {
+  spectrum = values.map(value => F64(Int(value % 8) - 3))
+  matrix = if is_diagonal {
+    Matrix.diagonal(spectrum)
+  } else {
+    Matrix.with_spectrum(spectrum, seed)
+  }
+
+  wanted = 1 + Int(count % 16)
+  tolerance = if is_loose { 1e-4 } else { 1e-11 }
+  request = Request { count: wanted, end, tolerance, basis_limit: wanted + 2 + Int(room % 8) }
+  vector = match start {
+    :ones => List.filled(16, 1.0)
+    :first_axis => [1.0] + List.filled(15, 0.0)
+    :drawn => random_vector(16, seed)
+  }
+
+  matrix.expect_solved(request, matrix.find(vector, request))
+}
