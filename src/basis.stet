@@ -121,12 +121,21 @@ pub fn Basis.unlock(edit self, at: Size) { _ = @locked.remove(at) }
 pub fn Basis.start_afresh(edit self) {
   require @locked.size < min(@dimension, @limit)
 
-  @active.clear()
-  @projection.clear()
-  @coupling.clear()
+  @restart([])
   var next = @next.take() else List.filled(@dimension, 0.0)
   @add_noise(edit next)
   @next = next
+}
+
+// Drops the active vectors, and starts again from the first of them. That sheds the rounding errors
+// that restarts have left in the projection.
+pub fn Basis.start_from_first(edit self) {
+  require @active.size >= 1
+
+  var first = @active.remove(0)
+  @restart([])
+  _ = orthonormalize(edit first, @locked, [])
+  @next = first
 }
 
 // One draw is all but certain to do, as long as the basis doesn't span the whole space.

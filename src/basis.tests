@@ -24,7 +24,7 @@ fn Basis.expect_sound(self, diagonal: [F64]) {
   }
 }
 
-type Step = grow | grow_fully | restart(u8) | lock | start_afresh
+type Step = grow | grow_fully | restart(u8) | lock | start_afresh | start_from_first
 
 // With so few different values, the products soon lead nowhere new.
 test "any steps leave the basis sound" (steps: List<Step>, values: [u8; 8], room: u8) {
@@ -38,6 +38,7 @@ test "any steps leave the basis sound" (steps: List<Step>, values: [u8; 8], room
       }
       :restart(kept) => basis.restart(basis.ritz_pairs().first_items(kept % 8))
       :start_afresh => if basis.locked.size < min(8, basis.limit) { basis.start_afresh() }
+      :start_from_first => if not basis.active.is_empty() { basis.start_from_first() }
       :lock => if not basis.active.is_empty() {
         basis.restart(basis.ritz_pairs())
         basis.lock_first(Pair.measure((x, edit y) => stretch(diagonal, x, edit y), basis.active[0]))

@@ -23,6 +23,8 @@ pub type Search {
   candidates: Size = 0,
   // The number of active vectors at which to look at the Ritz pairs, if the basis isn't full first.
   review_at: Int,
+  // The residual that the first candidate had when it was last polished.
+  polished_from: F64 = F64.infinity(),
 }
 
 pub fn Search.new(start: [F64], request: Request) -> Search {
@@ -142,12 +144,22 @@ fn locking_threshold(request: Request) -> F64 {
 }
 
 fn Search.try_to_lock(edit self, take measured: Pair) {
-  finished = measured.converged(@request.tolerance) else {
-    @candidates = 0
-    return
-  }
-
+  residual = measured.residual
+  finished = measured.converged(@request.tolerance) else return @reject(residual)
   @basis.lock_first(finished)
+  @polished_from = F64.infinity()
   @candidates -= 1
   if @is_on_last_pair() { @start_afresh() }
+}
+
+// A candidate's estimate was too hopeful, which happens when rounding errors have built up over
+// many restarts. Starting again from it alone polishes it in a few steps, but throws away the other
+// approximations. So that stops once it no longer helps, as when the tolerance can't be reached.
+fn Search.reject(edit self, residual: F64) {
+  @candidates = 0
+  if residual < @polished_from / 2.0 {
+    @polished_from = residual
+    @basis.start_from_first()
+    @schedule_review()
+  }
 }

@@ -60,3 +60,9 @@ test "a bad request is refused before any product" {
     10,
   ) fails lanczos.BadRequest.count_out_of_range(2)
 }
+
+test "rounding errors from thousands of restarts don't put a tight tolerance out of reach" {
+  chain = Matrix.chain(80)
+  request = Request { count: 3, end: :largest, tolerance: 2e-14, basis_limit: 6 }
+  chain.expect_solved(request, chain.find(random_vector(80, 7), request))
+}
