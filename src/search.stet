@@ -15,6 +15,11 @@ import ./vectors
 // The fewest steps between two reviews of a basis that has room. A review takes cubic time.
 const review_interval = 20
 
+// How many of the unwanted Ritz pairs each restart keeps, in turn. Keeping runners-up widens the
+// gap that sets the speed of convergence. A fixed share would discard nearly the same values every
+// time, which takes two to five times as many products when the wanted values are close together.
+const kept_tenths = [2, 7, 4, 6, 3, 5]
+
 pub type Search {
   pub readonly request: Request,
   pub readonly basis: Basis,
@@ -23,6 +28,8 @@ pub type Search {
   candidates: Size = 0,
   // The number of active vectors at which to look at the Ritz pairs, if the basis isn't full first.
   review_at: Int,
+  // Which of `kept_tenths` the next restart uses.
+  turn: Size = 0,
   // The residual that the first candidate had when it was last polished.
   polished_from: F64 = F64.infinity(),
 }
@@ -105,10 +112,10 @@ fn Search.review(edit self) {
   threshold = locking_threshold(@request)
   @candidates = ranked[..lockable].find_where(ritz => ritz.estimate > threshold) else lockable
 
-  // Keeping the runners-up too widens the gap that sets the speed of convergence.
   if @candidates > 0 or not @basis.can_grow() {
     needed = @guess_count()
-    @basis.restart(ranked[..needed + (ranked.size - needed) / 2])
+    @basis.restart(ranked[..needed + (ranked.size - needed) * kept_tenths[@turn] / 10])
+    @turn = (@turn + 1) % kept_tenths.size
   }
 
   @schedule_review()

@@ -66,3 +66,9 @@ test "rounding errors from thousands of restarts don't put a tight tolerance out
   request = Request { count: 3, end: :largest, tolerance: 2e-14, basis_limit: 6 }
   chain.expect_solved(request, chain.find(random_vector(80, 7), request))
 }
+
+test "restarts don't fall into a rut on close values" {
+  chain = Matrix.chain(100)
+  request = Request { count: 4, end: :largest, tolerance: 1e-8, basis_limit: 8 }
+  chain.expect_solved(request, chain.find(random_vector(100, 8), request, budget: 1000))
+}
