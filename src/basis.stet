@@ -68,7 +68,7 @@ pub fn Basis.grow<E>(edit self, multiply: fn([F64], edit [F64]) fails E) {
   var row = copy @coupling
   row.push(vectors.dot(newest, product))
   @active.push(newest)
-  vectors.add_combination(edit product, row.map(weight => -weight), @active)
+  vectors.add_combination(edit product, row.map(weight => -weight), borrow_all(@active))
   @projection.push(row)
   @coupling = List.filled(@active.size, 0.0)
 
@@ -89,7 +89,7 @@ pub fn Basis.ritz_pairs(self) -> List<Ritz> {
 
 pub fn Basis.vector_of(self, ritz: Ritz) -> List<F64> {
   var vector = List.filled(@dimension, 0.0)
-  vectors.add_combination(edit vector, ritz.weights, @active)
+  vectors.add_combination(edit vector, ritz.weights, borrow_all(@active))
   vector
 }
 
@@ -155,13 +155,20 @@ fn Basis.add_noise(edit self, edit vector: [F64]) {
 const clean_fraction = 0.7
 const max_passes = 3
 
+// Most components are this small after the Lanczos recurrence. Removing one would read a whole
+// vector again, and leave a rounding error of the same size.
+const negligible = 4e-16
+
 // Makes a vector perpendicular to the others and of length 1, and returns the length of the part of
 // it that was perpendicular. If that's 0, the vector is of no use.
 fn orthonormalize(edit vector: [F64], locked: [Pair], active: [List<F64>]) -> F64 {
+  others = locked.map(finished => finished.vector[..]) + borrow_all(active)
   var remainder = vectors.normalize(edit vector)
   for _ in 0..max_passes {
-    for finished in locked { vectors.remove_component(edit vector, finished.vector) }
-    for other in active { vectors.remove_component(edit vector, other) }
+    weights = vectors.components(vector, others)
+      .map(part => if part.abs() > negligible { -part } else { 0.0 })
+    if weights.all(weight => weight == 0.0) { return remainder }
+    vectors.add_combination(edit vector, weights, others)
     fraction = vectors.normalize(edit vector)
     remainder *= fraction
     if fraction >= clean_fraction { return remainder }
@@ -169,3 +176,5 @@ fn orthonormalize(edit vector: [F64], locked: [Pair], active: [List<F64>]) -> F6
 
   0.0
 }
+
+fn borrow_all(lists: [List<F64>]) -> List<[F64]> { lists.map(list => list[..]) }

@@ -19,7 +19,10 @@ fn Basis.expect_sound(self, diagonal: [F64]) {
     }
 
     if @next is some(next) { vectors.add_multiple(edit rest, -@coupling[i], next) }
-    for finished in @locked { vectors.remove_component(edit rest, finished.vector) }
+    for finished in @locked {
+      vectors.add_multiple(edit rest, -vectors.dot(rest, finished.vector), finished.vector)
+    }
+
     expect vectors.length(rest) <= 1e-12
   }
 }

@@ -49,39 +49,55 @@ pub simd fn add_multiple(edit target: [F64], weight: F64, vector: [F64]) {
   for i in 0..target.size { target[i] += weight * vector[i] }
 }
 
-// Makes the target perpendicular to a vector of length 1.
-pub fn remove_component(edit target: [F64], direction: [F64]) {
-  add_multiple(edit target, -dot(target, direction), direction)
+// The loops below take the vectors a stripe at a time, so that the stripe that they use again stays
+// in the cache, and each long vector is read from memory only once.
+const stripe_size = 512
+
+// How many items of a combination are summed in registers at once.
+const lanes = 32
+
+// The target's dot product with each of the directions.
+pub simd fn components(target: [F64], directions: [[F64]]) -> List<F64> {
+  var totals = List.filled(directions.size, 0.0)
+  for from in 0..target.size by stripe_size {
+    to = min(from + stripe_size, target.size)
+    for i, direction in directions { totals[i] += math.dot(target[from..to], direction[from..to]) }
+  }
+
+  totals
 }
 
-// Adds weights[i] * vectors[i] to the target, for each i.
-pub fn add_combination(edit target: [F64], weights: [F64], vectors: [List<F64>]) {
+// Adds weights[i] * vectors[i] to the target, for each i. A vector with no weight isn't read.
+pub simd fn add_combination(edit target: [F64], weights: [F64], vectors: [[F64]]) {
   require weights.size == vectors.size
 
-  for i, weight in weights {
-    if weight != 0.0 { add_multiple(edit target, weight, vectors[i]) }
+  for from in 0..target.size by stripe_size {
+    to = min(from + stripe_size, target.size)
+    for i, weight in weights {
+      if weight != 0.0 {
+        add_multiple(edit target[from..to], weight, vectors[i][from..to])
+      }
+    }
   }
 }
 
-// How many items of each vector `recombine` works on at a time, so that they stay in the cache.
-const stripe_size = 256
-
-// Overwrites vectors[i] with the combination of all the vectors that weights[i] gives. It goes a
-// stripe at a time, so the old vectors and the new ones are never in memory together.
-pub fn recombine(edit vectors: [List<F64>], weights: [List<F64>]) {
+// Overwrites vectors[i] with the combination of all the vectors that weights[i] gives. The old
+// vectors and the new ones are never in memory together.
+pub simd fn recombine(edit vectors: [List<F64>], weights: [List<F64>]) {
   require weights.size <= vectors.size
 
   size = vectors.first()?.size else return
-  var stripes = List.filled(weights.size, [0.0; stripe_size])
-  for from in 0..size by stripe_size {
-    to = min(from + stripe_size, size)
+  var originals = List.filled(vectors.size, [0.0; lanes])
+  for from in 0..size by lanes {
+    to = min(from + lanes, size)
+    for j, vector in vectors { originals[j][..to - from].copy_from(vector[from..to]) }
     for i, row in weights {
-      stripes[i].fill(0.0)
+      var sums = [0.0; lanes]
       for j, weight in row {
-        add_multiple(edit stripes[i][..to - from], weight, vectors[j][from..to])
+        for k in 0..lanes { sums[k] += weight * originals[j][k] }
       }
-    }
 
-    for i, stripe in stripes { vectors[i][from..to].copy_from(stripe[..to - from]) }
+      vectors[i][from..to].copy_from(sums[..to - from])
+    }
   }
 }

@@ -33,9 +33,20 @@ test "combinations match plain sums, on both sides of a stripe's edge" {
       for j in 0..count { plain[at] += row[j] * before[j][at] }
     }
 
-    add_combination(edit added, row, before)
+    add_combination(edit added, row, before.map(vector => vector[..]))
     expect after[i] == plain and added == plain
   }
 
   expect after[weights.size..] == before[weights.size..]
+}
+
+test "components match plain sums, on both sides of a stripe's edge" {
+  size = each(1, 19, stripe_size, 2 * stripe_size + 37)
+  rows = whole_numbers(each(1, 4, 7), size)
+  var plain = List.filled(rows.size, 0.0)
+  for i, row in rows {
+    for at in 0..size { plain[i] += rows[0][at] * row[at] }
+  }
+
+  expect components(rows[0], rows.map(row => row[..])) == plain
 }
