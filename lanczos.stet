@@ -22,6 +22,12 @@ pub type Solution {
   pub readonly missing: Size,
   state: Search,
 }
+  claim every found in @pairs {
+    if found.is_converged { found.residual <= @state.request.tolerance }
+  }
+  claim @missing == @state.request.count - @pairs.count(found => found.is_converged)
+  claim @pairs.size <= @state.request.count
+  claim is_sorted_from(@state.request.end, @pairs)
 
 // Searches until it has the requested pairs, or has called `multiply` `budget` times.
 //
@@ -33,6 +39,10 @@ pub fn find<E>(
   wanted: Request,
   budget: Size,
 ) -> Solution fails E | BadProduct | BadRequest {
+  claim if succeeds { identical(result.state.request, wanted) }
+  claim if succeeds { result.products() <= budget }
+  claim if succeeds and result.missing > 0 { result.products() == budget }
+
   state = Search.new(start, wanted)
   var solution = Solution { pairs: [], missing: state.missing(), state }
   solution.resume(multiply, budget)
@@ -43,23 +53,51 @@ pub fn find<E>(
 // `missing` stay as they were, but the work that was done is kept for the next try.
 pub fn Solution.resume<E>(edit self, multiply: fn([F64], edit [F64]) fails E, budget: Size)
     fails E | BadProduct {
+  claim identical(@state.request, old @state.request)
+  claim @products() <= old @products() + budget
+  claim if succeeds and @missing > 0 { @products() == old @products() + budget }
+  claim if fails { identical(@pairs, old @pairs) and @missing == old @missing }
+
   // The last products measure the unfinished pairs. That never takes more than half of the budget,
   // so even the smallest one makes progress.
   var left = budget
   while @state.missing() > 0 and left > min(@state.guess_count(), budget / 2) {
+    invariant left >= 0 and @products() + left == old @products() + budget
+    invariant identical(@state.request, old @state.request)
+
     @state.step(multiply)
     left -= 1
   }
 
-  var pairs = @state.measure_guesses(multiply, min(@state.guess_count(), left))
-  pairs.extend(@state.basis.locked)
-  pairs.sort_by(found => -@state.request.end.extremity(found.value))
-  @pairs = pairs
+  guesses = @state.measure_guesses(multiply, min(@state.guess_count(), left))
+  @pairs = in_order(@state.basis.locked, guesses, @state.request.end)
   @missing = @state.missing()
+}
+
+fn in_order(locked: [Pair], take guesses: List<Pair>, end: End) -> List<Pair> {
+  claim is_permutation(result, old guesses + locked)
+  claim is_sorted_from(end, result)
+
+  guesses.extend(locked)
+  guesses.sort_by(found => -end.extremity(found.value))
+  guesses
+}
+
+spec fn is_sorted_from(end: End, pairs: [Pair]) -> Bool {
+  every i in 1..pairs.size {
+    match end {
+      :largest => pairs[i - 1].value >= pairs[i].value
+      :smallest => pairs[i - 1].value <= pairs[i].value
+    }
+  }
 }
 
 // How many times the operator has been called, by `find` and every `resume` since.
 pub fn Solution.products(self) -> Int { @state.products }
 
 // How many vectors the basis holds now.
-pub fn Solution.basis_size(self) -> Int { @state.basis.size() }
+pub fn Solution.basis_size(self) -> Int {
+  claim result <= (@state.request.basis_limit else (2 * @state.request.count + 20))
+
+  @state.basis.size()
+}

@@ -23,7 +23,7 @@ pub type Pair {
   // `value`.
   pub readonly residual: F64,
   pub readonly is_converged: Bool,
-}
+} where value.is_finite()
 
 // Makes exactly one call of the operator.
 internal fn apply<E>(multiply: fn([F64], edit [F64]) fails E, vector: [F64]) -> List<F64> {

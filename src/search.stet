@@ -33,6 +33,11 @@ pub type Search {
   // The residual that the first candidate had when it was last polished.
   polished_from: F64 = F64.infinity(),
 }
+  claim @basis.limit <= (@request.basis_limit else (2 * @request.count + 20))
+  claim @basis.locked.size <= @request.count
+  claim every finished in @basis.locked {
+    finished.is_converged and finished.residual <= @request.tolerance
+  }
 
 pub fn Search.new(start: [F64], request: Request) -> Search {
   request.check(start)
@@ -65,6 +70,9 @@ fn Search.start_afresh(edit self) {
 pub fn Search.step<E>(edit self, multiply: fn([F64], edit [F64]) fails E) {
   require @missing() > 0
 
+  claim pair.apply.calls.size == 1 and @products == old @products + 1
+  claim identical(@request, old @request)
+
   @products += 1
   if @candidates > 0 {
     return @try_to_lock(Pair.measure(multiply, @basis.active[0]))
@@ -87,6 +95,14 @@ pub fn Search.measure_guesses<E>(
   count: Size,
 ) -> List<Pair> {
   require count <= @guess_count()
+
+  claim @products == old @products + pair.apply.calls.size and pair.apply.calls.size <= count
+  claim if succeeds { result.size == count and pair.apply.calls.size == count }
+  claim if succeeds {
+    every guess in result { not guess.is_converged }
+  }
+
+  claim identical(self, Search { ..old self, products: @products })
 
   var guesses = List<Pair>()
   for ritz in @ranked()[..count] {
@@ -135,6 +151,8 @@ fn Search.unlock_outranked(edit self, ranked: [Ritz]) {
   margin = max(@request.tolerance / 2.0, rounding)
 
   while @basis.locked.find_min_by(finished => end.extremity(finished.value)) is some(worst) {
+    decreases @basis.locked.size
+
     bar = end.extremity(@basis.locked[worst].value) + margin
     if @basis.locked.size + ranked.count(ritz => end.extremity(ritz.value) > bar) <= @quota() {
       return
@@ -151,6 +169,8 @@ fn locking_threshold(request: Request) -> F64 {
 }
 
 fn Search.try_to_lock(edit self, take measured: Pair) {
+  require @missing() > 0
+
   residual = measured.residual
   finished = measured.converged(@request.tolerance) else return @reject(residual)
   @basis.lock_first(finished)
