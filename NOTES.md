@@ -21,3 +21,19 @@
 5. When nothing is missing, I have the extreme pairs, even if a value is repeated or my starting
    vector was a poor one.
 6. Stopping and continuing loses no work, and gives the same answer as one long run.
+
+## Other rules that a user would notice
+- An unfinished call spends its last products on measuring approximations, but never more than half
+  of its budget. So a small budget, or a stop just after a fresh search begins, returns fewer than
+  `count` pairs. A budget of 0 or 1 returns only the converged ones.
+- A pair is marked converged when it's locked, which is done from the end inward and well inside the
+  tolerance. So an approximation can meet the tolerance and still count as missing.
+- `missing` can go up between calls, when a locked pair turns out not to be among the extremes.
+- With a count of 1, the only pair is the last one, so noise is added to the start at once, unless
+  the start is trusted.
+- Values that are within half of the tolerance of each other are tied, and either may be returned.
+- A tolerance that can't be reached isn't an error. The budget runs out, and the residuals of the
+  approximations show how close it got.
+- The random vectors come from a fixed seed, so the same call always gives the same answer. A
+  vector's sign is arbitrary.
+- A call of the operator that fails still counts in `products()`.

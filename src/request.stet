@@ -21,9 +21,9 @@ pub data Request {
   // The most vectors that the basis may hold, locked ones included. It has to be at least
   // count + 2, or the size of the starting vector. If it's none, it's 2 * count + 20.
   basis_limit: Int? = none,
-  // Skips the search from a random vector that guards against overlooked pairs, which saves up to
-  // half of the products, and far more from a start that's nearly right. But copies of a repeated
-  // value, and vectors perpendicular to the start, may then be passed over without a sign.
+  // Skips the search from a random vector that guards against overlooked pairs, which often saves
+  // a third of the products, and far more from a start that's nearly right. But copies of a
+  // repeated value, and vectors perpendicular to the start, may then be passed over without a sign.
   trusts_start: Bool = false,
 }
 
