@@ -64,6 +64,7 @@ pub fn Solution.resume<E>(edit self, multiply: fn([F64], edit [F64]) fails E, bu
   while @state.missing() > 0 and left > min(@state.guess_count(), budget / 2) {
     invariant left >= 0 and @products() + left == old @products() + budget
     invariant identical(@state.request, old @state.request)
+    decreases left
 
     @state.step(multiply)
     left -= 1
