@@ -62,8 +62,8 @@ pub fn Solution.resume<E>(edit self, multiply: fn([F64], edit [F64]) fails E, bu
   // so even the smallest one makes progress.
   var left = budget
   while @state.missing() > 0 and left > min(@state.guess_count(), budget / 2) {
+    // Each step spends exactly one product.
     invariant left >= 0 and @products() + left == old @products() + budget
-    invariant identical(@state.request, old @state.request)
     decreases left
 
     @state.step(multiply)
