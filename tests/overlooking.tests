@@ -21,6 +21,19 @@ test "a start that's exactly the runner-up doesn't win" {
   matrix.expect_solved(request, matrix.find([1.0] + List.filled(49, 0.0), request))
 }
 
+// The start sees the value 1, and none of the copies of a value that's a little more extreme.
+fn expect_hidden_copies_found(copies: Size, gap: F64, end: End, tolerance: F64) {
+  spectrum = [1.0] + List.filled(copies, 1.0 + gap) + List.filled_by(57, i => F64(i) / 100.0)
+  matrix = Matrix.diagonal(spectrum.map(value => if end == :largest { value } else { -value }))
+  start = [1.0] + List.filled(copies, 0.0) + List.filled(57, 1.0)
+  request = Request { count: copies, end, tolerance }
+  matrix.expect_solved(request, matrix.find(start, request))
+}
+
+test "a locked pair gives way to hidden ones that are only a few tolerances better" {
+  expect_hidden_copies_found(each(2, 3), each(1.5e-6, 5e-6, 5e-5, 1e-3), each(End.all), 1e-6)
+}
+
 test "a multiple of the identity has as many pairs as are asked for" {
   matrix = Matrix.diagonal(List.filled(30, each(0.0, 1.0, -7.0)))
   request = Request { count: each(1, 5, 30), end: each(End.all), tolerance: 1e-12 }
