@@ -121,7 +121,13 @@ fn Search.ranked(self) -> List<Ritz> {
 // Restarts the basis if it's full, or if it has pairs to lock.
 fn Search.review(edit self) {
   ranked = @ranked()
-  @unlock_outranked(ranked)
+
+  // Each Ritz value vouches for a true one that's at least as extreme, even before it converges.
+  // But it carries the projection's rounding errors, which mustn't pass for a better value.
+  values = ranked.map(ritz => ritz.value)
+  rounding = 100.0 * F64.epsilon() * vectors.largest_magnitude(values)
+  @unlock_outranked(values, max(tie_margin(@request), rounding))
+
   lockable = min(max(@quota() - @basis.locked.size, 1), ranked.size)
 
   // Pairs are locked from the end inward, so that an easy one can't take a harder one's place.
@@ -141,23 +147,17 @@ fn Search.schedule_review(edit self) {
   @review_at = @basis.active.size * 5 / 4 + @missing() + review_interval
 }
 
-// Each Ritz value vouches for a true one that's at least as extreme, even before it converges. So
-// a locked pair that enough of them beat has no place in the quota.
-fn Search.unlock_outranked(edit self, ranked: [Ritz]) {
+// Values this close are tied. Without it, copies of one value could displace each other forever.
+fn tie_margin(request: Request) -> F64 { request.tolerance / 2.0 }
+
+// A locked pair that enough rival values beat, by more than the margin, has no place in the quota.
+fn Search.unlock_outranked(edit self, rivals: [F64], margin: F64) {
   end = @request.end
-
-  // Values this close are tied. Without it, copies of one value could displace each other forever.
-  rounding = 100.0 * F64.epsilon() * vectors.largest_magnitude(ranked.map(ritz => ritz.value))
-  margin = max(@request.tolerance / 2.0, rounding)
-
   while @basis.locked.find_min_by(finished => end.extremity(finished.value)) is some(worst) {
     decreases @basis.locked.size
 
     bar = end.extremity(@basis.locked[worst].value) + margin
-    if @basis.locked.size + ranked.count(ritz => end.extremity(ritz.value) > bar) <= @quota() {
-      return
-    }
-
+    if @basis.locked.size + rivals.count(rival => end.extremity(rival) > bar) <= @quota() { return }
     @basis.unlock(worst)
   }
 }
@@ -173,6 +173,9 @@ fn Search.try_to_lock(edit self, take measured: Pair) {
 
   residual = measured.residual
   finished = measured.converged(@request.tolerance) else return @reject(residual)
+
+  // A measured value is free of the projection's errors, so it settles what a review couldn't.
+  @unlock_outranked([finished.value], tie_margin(@request))
   @basis.lock_first(finished)
   @polished_from = F64.infinity()
   @candidates -= 1

@@ -34,6 +34,10 @@ test "a locked pair gives way to hidden ones that are only a few tolerances bett
   expect_hidden_copies_found(each(2, 3), each(1.5e-6, 5e-6, 5e-5, 1e-3), each(End.all), 1e-6)
 }
 
+test "a tolerance near rounding doesn't turn different values into ties" {
+  expect_hidden_copies_found(each(2, 3), each(1e-14, 2e-14), each(End.all), 2e-15)
+}
+
 test "a multiple of the identity has as many pairs as are asked for" {
   matrix = Matrix.diagonal(List.filled(30, each(0.0, 1.0, -7.0)))
   request = Request { count: each(1, 5, 30), end: each(End.all), tolerance: 1e-12 }
