@@ -93,6 +93,14 @@ pub fn Basis.vector_of(self, ritz: Ritz) -> List<F64> {
   vector
 }
 
+// Makes a vector that's about to be measured perpendicular to the locked pairs, and to the guesses
+// that go out with it. It nearly is already, but every restart adds a rounding error.
+pub fn Basis.straighten(self, take vector: List<F64>, guesses: [Pair]) -> List<F64> {
+  _ = orthonormalize(edit vector, @locked, [])
+  _ = orthonormalize(edit vector, guesses, [])
+  vector
+}
+
 // A thick restart: the active vectors become those of the given Ritz pairs, in order.
 pub fn Basis.restart(edit self, kept: [Ritz]) {
   require kept.size <= @active.size
@@ -161,8 +169,8 @@ const negligible = 4e-16
 
 // Makes a vector perpendicular to the others and of length 1, and returns the length of the part of
 // it that was perpendicular. If that's 0, the vector is of no use.
-fn orthonormalize(edit vector: [F64], locked: [Pair], active: [List<F64>]) -> F64 {
-  others = locked.map(finished => finished.vector[..]) + borrow_all(active)
+fn orthonormalize(edit vector: [F64], pairs: [Pair], active: [List<F64>]) -> F64 {
+  others = pairs.map(found => found.vector[..]) + borrow_all(active)
   var remainder = vectors.normalize(edit vector)
   for _ in 0..max_passes {
     weights = vectors.components(vector, others)

@@ -75,7 +75,7 @@ pub fn Search.step<E>(edit self, multiply: fn([F64], edit [F64]) fails E) {
 
   @products += 1
   if @candidates > 0 {
-    return @try_to_lock(Pair.measure(multiply, @basis.active[0]))
+    return @try_to_lock(Pair.measure(multiply, @basis.straighten(@basis.active[0], [])))
   }
 
   // This only happens when the candidates spanned all the space that's left, and one fell short.
@@ -107,7 +107,7 @@ pub fn Search.measure_guesses<E>(
   var guesses = List<Pair>()
   for ritz in @ranked()[..count] {
     @products += 1
-    guesses.push(Pair.measure(multiply, @basis.vector_of(ritz)))
+    guesses.push(Pair.measure(multiply, @basis.straighten(@basis.vector_of(ritz), guesses)))
   }
 
   guesses

@@ -1,5 +1,5 @@
 import lanczos { End, Request }
-import ./model { Matrix, random_vector }
+import ./model { Matrix, expect_perpendicular, random_vector }
 
 test "it finds a chain's slowest and fastest modes, with a basis much smaller than the chain" {
   chain = Matrix.chain(60)
@@ -71,4 +71,20 @@ test "restarts don't fall into a rut on close values" {
   chain = Matrix.chain(100)
   request = Request { count: 4, end: :largest, tolerance: 1e-8, basis_limit: 8 }
   chain.expect_solved(request, chain.find(random_vector(100, 8), request, budget: 1000))
+}
+
+// Close values and the least room take a restart for nearly every product.
+test "the vectors stay perpendicular through thousands of restarts, finished or not" {
+  set_time_limit(120s)
+  spectrum = List.filled_by(10, i => if i < 5 { 1.0 + 1e-4 * F64(i) } else { F64(i) / 30.0 })
+  matrix = Matrix.diagonal(spectrum)
+  request = Request { count: 3, end: :largest, tolerance: 1e-7, basis_limit: 5 }
+  var solution = matrix.find([1.0; 10], request, budget: 0)
+  while solution.missing > 0 {
+    solution.resume((x, edit y) => matrix.multiply(x, edit y), 1000)
+    expect_perpendicular(solution.pairs, 2e-15)
+    expect solution.products() < 50_000
+  }
+
+  matrix.expect_solved(request, solution)
 }

@@ -1,6 +1,6 @@
 // Plain matrices with known spectra, and checks that use nothing of the package's arithmetic.
 
-import lanczos { End, Request, Solution }
+import lanczos { End, Pair, Request, Solution }
 import math { pi }
 import random
 
@@ -82,10 +82,15 @@ pub fn Matrix.expect_honest(self, request: Request, solution: Solution) {
     if pair.is_converged { expect pair.residual <= request.tolerance }
 
     expect dot(pair.vector, pair.vector).is_near(1.0, 1e-14)
-    for earlier in pairs[..at] {
-      expect dot(earlier.vector, pair.vector).is_near(0.0, 1e-12)
-      expect is_in_order(request.end, earlier.value, pair.value)
-    }
+    for earlier in pairs[..at] { expect is_in_order(request.end, earlier.value, pair.value) }
+  }
+
+  expect_perpendicular(pairs, 1e-14)
+}
+
+pub fn expect_perpendicular(pairs: [Pair], error: F64) {
+  for at, pair in pairs {
+    for earlier in pairs[..at] { expect dot(earlier.vector, pair.vector).is_near(0.0, error) }
   }
 }
 
