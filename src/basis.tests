@@ -64,3 +64,16 @@ test "a Ritz pair's estimate is its residual" {
     expect measured.residual.is_near(ritz.estimate, 1e-12)
   }
 }
+
+// A graph's hidden vectors are all perpendicular to the ones, and may lie anywhere in a long
+// vector.
+test "a fresh start leans toward neither the old one, the ones nor any stretch of items" {
+  size = 2000
+  var basis = Basis.new([1.0] + List.filled(size - 1, 0.0), 3)
+  basis.start_afresh()
+  fresh = basis.next else panic("a fresh start has a next vector")
+
+  expect fresh[0].abs() < 0.1
+  expect vectors.dot(fresh, List.filled(size, 1.0)).abs() / F64(size).sqrt() < 0.1
+  for tenth in fresh.chunks(size / 10) { expect vectors.dot(tenth, tenth).is_near(0.1, 0.03) }
+}

@@ -1,6 +1,7 @@
 // The cases where plain Lanczos iteration returns true pairs that aren't the extreme ones.
 
 import lanczos { End, Request }
+import random
 import ./model { Matrix, random_vector }
 
 test "every copy of a repeated value is found, even from a start that's an eigenvector" {
@@ -38,6 +39,13 @@ test "a tolerance near rounding doesn't turn different values into ties" {
   expect_hidden_copies_found(each(2, 3), each(1e-14, 2e-14), each(End.all), 2e-15)
 }
 
+// This takes about 230 products, and over 1,000 if a review believes every digit of a Ritz value.
+test "rounding errors don't make copies of one value displace each other" {
+  matrix = Matrix.diagonal(List.filled(12, 1.0) + List.filled_by(18, i => -F64(i) / 18.0))
+  request = Request { count: 6, end: :largest, tolerance: 1e-15, basis_limit: 14 }
+  matrix.expect_solved(request, matrix.find([1.0; 30], request, budget: 500))
+}
+
 test "a multiple of the identity has as many pairs as are asked for" {
   matrix = Matrix.diagonal(List.filled(30, each(0.0, 1.0, -7.0)))
   request = Request { count: each(1, 5, 30), end: each(End.all), tolerance: 1e-12 }
@@ -64,6 +72,29 @@ test "a trusted start that's nearly right saves most of the work" {
   warm = chain.find(cold.pairs[0].vector, Request { ..request, trusts_start: true })
   chain.expect_solved(request, warm)
   expect warm.products() * 5 < cold.products()
+}
+
+test "a trusted start saves the fresh search for any count" {
+  matrix = Matrix.diagonal([9.0, 8.0, 7.0, 6.0, 5.0] + List.filled_by(55, i => F64(i) / 12.0))
+  count = each(1, 2, 5)
+  request = Request { count, end: :largest, tolerance: 1e-8, trusts_start: true }
+
+  // This start holds just the wanted vectors. Each takes a product to find, and one to measure.
+  start = List.filled_by(60, i => F64(Int(i < count)))
+  trusted = matrix.find(start, Request { ..request, basis_limit: count + 2 })
+  matrix.expect_solved(request, trusted)
+  expect trusted.products() <= 2 * count + 1
+}
+
+// If the guard drew the start again, it would see only the copy that's already locked.
+test "a start from a common seed doesn't hide a repeated value" {
+  matrix = Matrix.diagonal([1.0, 1.0, 0.9] + List.filled_by(57, i => F64(i) / 100.0))
+  var rng = random.new(each(0, 1, 42))
+  start = List.filled_by(60, _ => 2.0 * rng.float() - 1.0)
+
+  // A longer search would find the other copy anyway, from rounding errors.
+  request = Request { count: 2, end: :largest, tolerance: 1e-4, basis_limit: 8 }
+  matrix.expect_solved(request, matrix.find(start, request))
 }
 
 type Start = ones | first_axis | drawn
