@@ -1,9 +1,10 @@
 // Runs the package at full size, on the Laplacian of a hypercube with 2^20 corners. Its eigenvalue
 // 2k comes (20 choose k) times, and the start is an eigenvector, so each copy has to be hunted
 // down.
-import lanczos { Request }
+import lanczos { Pair, Request }
 
 const dimensions = 20
+const tolerance = 1e-9
 
 fn laplacian(x: [F64], edit y: [F64]) {
   for corner in 0..x.size {
@@ -12,9 +13,40 @@ fn laplacian(x: [F64], edit y: [F64]) {
   }
 }
 
+fn dot(a: [F64], b: [F64]) -> F64 {
+  var total = 0.0
+  for i, x in a { total += x * b[i] }
+  total
+}
+
+fn residual_of(vector: [F64], value: F64) -> F64 {
+  var errors = List.filled(vector.size, 0.0)
+  laplacian(vector, edit errors)
+  for i, x in vector { errors[i] -= value * x }
+  dot(errors, errors).sqrt()
+}
+
+// A plain sum of a million items is only good to about 1e-10.
+fn fault_in(pair: Pair, expected: F64, earlier: [Pair]) -> Text? {
+  if not pair.value.is_near(expected, tolerance) { return "has the value {pair.value}" }
+  if not (residual_of(pair.vector, expected) <= tolerance) { return "has the wrong vector" }
+
+  residual = residual_of(pair.vector, pair.value)
+  if not pair.residual.is_near(residual, 1e-10 * residual) {
+    return "gives its residual as {pair.residual}, and not {residual}"
+  }
+
+  if not dot(pair.vector, pair.vector).is_near(1.0, 1e-10) { return "isn't of length 1" }
+  if not earlier.all(other => dot(other.vector, pair.vector).is_near(0.0, 1e-13)) {
+    return "isn't perpendicular to the others"
+  }
+
+  none
+}
+
 fn main() -> u8 {
   start = List.filled(1 << dimensions, 1.0)
-  request = Request { count: 4, end: :smallest, tolerance: 1e-9, basis_limit: 16 }
+  request = Request { count: 4, end: :smallest, tolerance, basis_limit: 16 }
   began = Clock.monotonic()
   solution = lanczos.find(laplacian, start, request, budget: 1000)
   Console.print("{solution.products()} products in {Clock.monotonic() - began}")
@@ -24,12 +56,8 @@ fn main() -> u8 {
   }
 
   for i, expected in [0.0, 2.0, 2.0, 2.0] {
-    pair = solution.pairs[i]
-    var product = List.filled(start.size, 0.0), squares = 0.0
-    laplacian(pair.vector, edit product)
-    for at, x in pair.vector { squares += (product[at] - expected * x).powi(2) }
-    if not (pair.value.is_near(expected, 1e-9) and squares.sqrt() <= 1e-9) {
-      Log.line("pair {i} has the value {pair.value}, and is off by {squares.sqrt()}")
+    if fault_in(solution.pairs[i], expected, solution.pairs[..i]) is some(fault) {
+      Log.line("pair {i} {fault}")
       return 1
     }
   }

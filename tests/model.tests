@@ -4,15 +4,37 @@ import lanczos { End, Pair, Request, Solution }
 import math { pi }
 import random
 
-pub data Matrix { rows: List<List<F64>>, spectrum: List<F64> }
+pub data Matrix { form: Form, spectrum: List<F64> }
+
+// Only `rows` takes room for every item, so the others can be long.
+pub type Form =
+  | rows(List<List<F64>>)
+  | diagonal
+  | reflected(List<F64>)  // The diagonal, seen in a mirror that has this normal.
 
 pub fn Matrix.multiply(self, x: [F64], edit y: [F64]) {
-  for i, row in @rows { y[i] = dot(row, x) }
+  match @form {
+    :rows(rows) => for i, row in rows { y[i] = dot(row, x) }
+    :diagonal => for i, value in @spectrum { y[i] = value * x[i] }
+    :reflected(normal) => {
+      y.copy_from(x)
+      reflect(edit y, normal)
+      for i, value in @spectrum { y[i] *= value }
+      reflect(edit y, normal)
+    }
+  }
 }
 
-pub fn Matrix.diagonal(spectrum: [F64]) -> Matrix {
-  rows = square(spectrum.size, (i, j) => if i == j { spectrum[i] } else { 0.0 })
-  Matrix { rows, spectrum }
+fn reflect(edit vector: [F64], normal: [F64]) {
+  weight = 2.0 * dot(normal, vector) / dot(normal, normal)
+  for i, x in normal { vector[i] -= weight * x }
+}
+
+pub fn Matrix.diagonal(spectrum: [F64]) -> Matrix { Matrix { form: :diagonal, spectrum } }
+
+// Every eigenvector has a part in every row.
+pub fn Matrix.reflected(spectrum: [F64]) -> Matrix {
+  Matrix { form: :reflected(random_vector(spectrum.size, 1000)), spectrum }
 }
 
 // A dense matrix with the given eigenvalues, whose eigenvectors are those of a random reflection.
@@ -22,13 +44,14 @@ pub fn Matrix.with_spectrum(spectrum: [F64], seed: u32) -> Matrix {
   squares = dot(normal, normal)
   axes = square(size, (i, j) => F64(Int(i == j)) - 2.0 * normal[i] * normal[j] / squares)
   scaled = square(size, (i, j) => axes[i][j] * spectrum[j])
-  Matrix { rows: square(size, (i, j) => dot(scaled[max(i, j)], axes[min(i, j)])), spectrum }
+  rows = square(size, (i, j) => dot(scaled[max(i, j)], axes[min(i, j)]))
+  Matrix { form: :rows(rows), spectrum }
 }
 
 // Equal masses in a row, joined by springs and fixed at both ends.
 pub fn Matrix.chain(size: Size) -> Matrix {
   Matrix {
-    rows: square(size, (i, j) => if i == j { 2.0 } else { -F64(Int((i - j).abs() == 1)) }),
+    form: :rows(square(size, (i, j) => if i == j { 2.0 } else { -F64(Int((i - j).abs() == 1)) })),
     spectrum: List.filled_by(size, k => 2.0 - 2.0 * (pi * F64(k + 1) / F64(size + 1)).cos()),
   }
 }
@@ -42,7 +65,7 @@ pub fn Matrix.rings(count: Size, ring_size: Size) -> Matrix {
   })
 
   spectrum = List.filled_by(rows.size, k => 2.0 - 2.0 * (2.0 * pi * F64(k) / F64(ring_size)).cos())
-  Matrix { rows, spectrum }
+  Matrix { form: :rows(rows), spectrum }
 }
 
 pub fn random_vector(size: Size, seed: Int) -> List<F64> {
@@ -74,10 +97,11 @@ pub fn Matrix.expect_honest(self, request: Request, solution: Solution) {
 
   scale = @scale()
   for at, pair in pairs {
-    errors = List.filled_by(@rows.size, i => {
-      (dot(@rows[i], pair.vector) - pair.value * pair.vector[i]) / scale
-    })
+    var errors = List.filled(@spectrum.size, 0.0)
+    @multiply(pair.vector, edit errors)
+    for i, x in pair.vector { errors[i] = (errors[i] - pair.value * x) / scale }
 
+    expect pair.vector.size == @spectrum.size
     expect dot(errors, errors).sqrt().is_near(pair.residual / scale, 1e-14)
     if pair.is_converged { expect pair.residual <= request.tolerance }
 
