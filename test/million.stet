@@ -2,8 +2,10 @@
 // 2k comes (20 choose k) times, and the start is an eigenvector, so each copy has to be hunted
 // down.
 import lanczos { Pair, Request }
+import unix { Process }
 
 const dimensions = 20
+const basis_limit = 16
 const tolerance = 1e-9
 
 fn laplacian(x: [F64], edit y: [F64]) {
@@ -44,14 +46,28 @@ fn fault_in(pair: Pair, expected: F64, earlier: [Pair]) -> Text? {
   none
 }
 
+fn peak_bytes() -> Int {
+  :ok(_, _, peak) = Process.resource_usage() else panic("a process can read its own usage")
+  peak
+}
+
 fn main() -> u8 {
   start = List.filled(1 << dimensions, 1.0)
-  request = Request { count: 4, end: :smallest, tolerance, basis_limit: 16 }
+  request = Request { count: 4, end: :smallest, tolerance, basis_limit }
+  peak_before = peak_bytes()
   began = Clock.monotonic()
   solution = lanczos.find(laplacian, start, request, budget: 1000)
   Console.print("{solution.products()} products in {Clock.monotonic() - began}")
   if solution.missing > 0 {
     Log.line("{solution.missing} pairs are missing")
+    return 1
+  }
+
+  // README.md allows the basis, one work vector and the pairs.
+  vectors_held = F64(peak_bytes() - peak_before) / F64(8 * start.size)
+  Console.print("it held {vectors_held.to_fixed(1)} vectors, and {peak_bytes() >> 20} MB in all")
+  if vectors_held > F64(basis_limit + 1 + request.count) {
+    Log.line("it held too many vectors")
     return 1
   }
 

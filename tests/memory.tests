@@ -1,0 +1,45 @@
+// Holds a search to README.md's account of memory, by running it under a limit on its heap.
+
+import lanczos { Request }
+import sim
+import tasks { Limits, StopReport }
+import ./model { Matrix }
+
+// Vectors this long leave the small matrices well under half of one.
+const size = 8192
+const vector_bytes = 8 * size
+
+fn solve_in_room_for(vectors: Int, request: Request, budget: Size) {
+  matrix = Matrix.diagonal([1.0, 1.0, 0.9, 0.8] + List.filled_by(size - 4, i => F64(i).sin() / 2.0))
+  start = List.filled(size, 1.0)
+  tasks.isolated(limits: Limits { memory: vectors * vector_bytes + vector_bytes / 2 }, () => {
+    var solution = matrix.find(start, request, budget)
+    while solution.missing > 0 {
+      solution.resume((x, edit y) => matrix.multiply(x, edit y), budget)
+      expect solution.products() < 1000
+    }
+  })
+}
+
+test "one run holds only the basis, a work vector and the pairs" {
+  count = each(1, 4)
+  basis_limit = count + each(2, 10)
+  request = Request { count, end: :largest, tolerance: 1e-6, basis_limit }
+  solve_in_room_for(basis_limit + 1 + count, request, budget: 1000)
+}
+
+test "pausing adds only a second set of pairs, however often it's done" {
+  count = each(1, 4)
+  basis_limit = count + each(2, 10)
+  request = Request { count, end: :largest, tolerance: 1e-6, basis_limit }
+  solve_in_room_for(basis_limit + 1 + 2 * count, request, budget: each(3, 10))
+}
+
+// This also shows that the limit on the heap is enforced.
+test "the default basis has 2 * count + 20 vectors" {
+  request = Request { count: 1, end: :largest, tolerance: 1e-9 }
+  solve_in_room_for(22 + 1 + 1, request, budget: 1000)
+
+  sim.allow_panics(1)
+  expect solve_in_room_for(21, request, budget: 1000) fails StopReport { reason: :memory, .. }
+}
