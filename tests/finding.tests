@@ -51,6 +51,24 @@ test "an operator that isn't symmetric gets no false pairs" {
   expect solution.missing == 2 and not solution.pairs.any(pair => pair.is_converged)
 }
 
+test "the operator always gets a y of zeros, and every returned vector has been its x" {
+  chain = Matrix.chain(30)
+  request = Request { count: 3, end: :smallest, tolerance: 1e-8, basis_limit: 8 }
+  var multiplied = List<List<F64>>()
+  solution = lanczos.find(
+    (x, edit y) => {
+      expect x.size == 30 and y == List.filled(30, 0.0)
+      multiplied.push(x)
+      chain.multiply(x, edit y)
+    },
+    random_vector(30, 9),
+    request,
+    each(20, 60, 1000),
+  )
+
+  expect solution.pairs.size == 3 and solution.pairs.all(pair => multiplied.has(pair.vector))
+}
+
 test "a bad request is refused before any product" {
   request = Request { count: 3, end: :largest, tolerance: 1e-9 }
   expect lanczos.find(

@@ -26,6 +26,13 @@ test "a budget that ends early gives approximations with their residuals" {
   expect solution.pairs.all(pair => not pair.is_converged and 1e-8 < pair.residual < 1.0)
 }
 
+test "measuring approximations takes at most half of a budget" {
+  budget = each(0..=12)
+  var solution = chain.find(start, request, budget: each(0, 12))
+  solution.resume((x, edit y) => chain.multiply(x, edit y), budget)
+  expect solution.pairs.size == min(budget / 2, request.count)
+}
+
 test "any pauses lead to the very same pairs as one run" (budgets: List<u8>) {
   var solution = chain.find(start, request, budget: 0)
   for budget in budgets {
@@ -59,6 +66,7 @@ test "the search survives an operator that fails or returns NaN at any call" {
 
   // Each try makes one good product, and then a bad one.
   while solution.missing > 0 {
+    before = solution.products()
     var calls = 0
     solution.resume((x, edit y) => {
       calls += 1
@@ -71,11 +79,27 @@ test "the search survives an operator that fails or returns NaN at any call" {
       failures += 1
     }
 
+    expect solution.products() == before + calls
     chain.expect_honest(request, solution)
   }
 
   expect failures == whole.products() - 1
   expect solution.pairs == whole.pairs
+}
+
+test "a failure while approximations are measured loses nothing either" {
+  var solution = chain.find(start, request, budget: 12), calls = 0
+  before = solution.pairs
+  failing_call = each(8..=10)
+  expect solution.resume((x, edit y) => {
+    calls += 1
+    if calls == failing_call { fail Unplugged {} }
+    chain.multiply(x, edit y)
+  }, 10) fails Unplugged {}
+
+  expect solution.pairs == before and solution.products() == 12 + failing_call
+  solution.resume((x, edit y) => chain.multiply(x, edit y), 1000)
+  expect solution.pairs == chain.find(start, request).pairs
 }
 
 test "a tolerance that rounding rules out leaves good approximations, and says they're missing" {
