@@ -42,6 +42,9 @@ pub fn find<E>(
   claim if succeeds { identical(result.state.request, wanted) }
   claim if succeeds { result.products() <= budget }
   claim if succeeds and result.missing > 0 { result.products() == budget }
+  claim if succeeds {
+    every found in result.pairs { pair.was_measured(found) }
+  }
 
   state = Search.new(start, wanted)
   var solution = Solution { pairs: [], missing: state.missing(), state }
@@ -57,6 +60,8 @@ pub fn Solution.resume<E>(edit self, multiply: fn([F64], edit [F64]) fails E, bu
   claim @products() <= old @products() + budget
   claim if succeeds and @missing > 0 { @products() == old @products() + budget }
   claim if fails { identical(@pairs, old @pairs) and @missing == old @missing }
+  claim pair.are_measured(@state.basis.locked, old @state.basis.locked)
+  claim if succeeds { pair.are_measured(@pairs, old @state.basis.locked) }
 
   // The last products measure the unfinished pairs. That never takes more than half of the budget,
   // so even the smallest one makes progress.
@@ -64,6 +69,7 @@ pub fn Solution.resume<E>(edit self, multiply: fn([F64], edit [F64]) fails E, bu
   while @state.missing() > 0 and left > min(@state.guess_count(), budget / 2) {
     // Each step spends exactly one product.
     invariant left >= 0 and @products() + left == old @products() + budget
+    invariant pair.are_measured(@state.basis.locked, old @state.basis.locked)
     decreases left
 
     @state.step(multiply)

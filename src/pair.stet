@@ -38,14 +38,44 @@ internal fn Pair.measure<E>(
   multiply: fn([F64], edit [F64]) fails E,
   take vector: List<F64>,
 ) -> Pair {
+  claim if succeeds { was_measured(result) }
+
   _ = vectors.normalize(edit vector)
   var product = apply(multiply, vector)
   value = vectors.dot(vector, product)
+  spec errors = errors_of(product, value, vector)
   vectors.add_multiple(edit product, -value, vector)
+  prove identical(product[..], errors)
   Pair { value, vector, residual: vectors.length(product), is_converged: false }
 }
 
 // Returns the pair marked as converged, or none if its residual doesn't meet the tolerance.
 internal fn Pair.converged(take self, tolerance: F64) -> Pair? {
   if @residual <= tolerance { Pair { ..self, is_converged: true } } else { none }
+}
+
+// Whether the operator has been called on this very vector, and the residual is the length of
+// that product - value * vector.
+pub spec fn was_measured(found: Pair) -> Bool {
+  any apply(_, vector) returned product { identical(vector, found.vector) and found.fits(product) }
+}
+
+// Whether each of the pairs was measured during this call, or is one of the earlier ones.
+pub spec fn are_measured(pairs: [Pair], earlier: [Pair]) -> Bool {
+  every found in pairs { was_measured(found) or found.is_among(earlier) }
+}
+
+pub spec fn Pair.is_among(self, pairs: [Pair]) -> Bool {
+  any other in pairs { identical(other, self) }
+}
+
+pub spec fn Pair.fits(self, product: [F64]) -> Bool {
+  product.size == @vector.size
+    and identical(@residual, vectors.length(errors_of(product, @value, @vector)))
+}
+
+spec fn errors_of(product: [F64], value: F64, vector: [F64]) -> [F64] {
+  require product.size == vector.size
+
+  range_list(0, product.size).map(i => product[i] - value * vector[i])
 }

@@ -72,6 +72,7 @@ pub fn Search.step<E>(edit self, multiply: fn([F64], edit [F64]) fails E) {
 
   claim pair.apply.calls.size == 1 and @products == old @products + 1
   claim identical(@request, old @request)
+  claim pair.are_measured(@basis.locked, old @basis.locked)
 
   @products += 1
   if @candidates > 0 {
@@ -99,7 +100,7 @@ pub fn Search.measure_guesses<E>(
   claim @products == old @products + pair.apply.calls.size and pair.apply.calls.size <= count
   claim if succeeds { result.size == count and pair.apply.calls.size == count }
   claim if succeeds {
-    every guess in result { not guess.is_converged }
+    every guess in result { not guess.is_converged and pair.was_measured(guess) }
   }
 
   claim identical(self, Search { ..old self, products: @products })
@@ -120,6 +121,8 @@ fn Search.ranked(self) -> List<Ritz> {
 
 // Restarts the basis if it's full, or if it has pairs to lock.
 fn Search.review(edit self) {
+  claim every finished in @basis.locked { finished.is_among(old @basis.locked) }
+
   ranked = @ranked()
 
   // Each Ritz value vouches for a true one that's at least as extreme, even before it converges.
@@ -152,8 +155,11 @@ fn tie_margin(request: Request) -> F64 { request.tolerance / 2.0 }
 
 // A locked pair that enough rival values beat, by more than the margin, has no place in the quota.
 fn Search.unlock_outranked(edit self, rivals: [F64], margin: F64) {
+  claim every finished in @basis.locked { finished.is_among(old @basis.locked) }
+
   end = @request.end
   while @basis.locked.find_min_by(finished => end.extremity(finished.value)) is some(worst) {
+    invariant every finished in @basis.locked { finished.is_among(old @basis.locked) }
     decreases @basis.locked.size
 
     bar = end.extremity(@basis.locked[worst].value) + margin
@@ -170,6 +176,11 @@ fn locking_threshold(request: Request) -> F64 {
 
 fn Search.try_to_lock(edit self, take measured: Pair) {
   require @missing() > 0
+
+  claim every found in @basis.locked {
+    found.is_among(old @basis.locked)
+      or identical(some(found), measured.converged(@request.tolerance))
+  }
 
   residual = measured.residual
   finished = measured.converged(@request.tolerance) else return @reject(residual)

@@ -46,6 +46,8 @@ pub fn normalize(edit vector: [F64]) -> F64 {
 pub simd fn add_multiple(edit target: [F64], weight: F64, vector: [F64]) {
   require target.size == vector.size
 
+  claim every i in 0..target.size { identical(target[i], (old target)[i] + weight * vector[i]) }
+
   for i in 0..target.size { target[i] += weight * vector[i] }
 }
 
