@@ -38,6 +38,20 @@ pub type Search {
   claim every finished in @basis.locked {
     finished.is_converged and finished.residual <= @request.tolerance
   }
+  // The search only ends on a pair that beats none of the others.
+  claim if @basis.locked.size == @request.count and not @request.trusts_start {
+    every i in 0..@request.count - 1 {
+      not beats(@request, @basis.locked[@request.count - 1].value, @basis.locked[i].value)
+    }
+  }
+
+// Whether a value is more extreme than another, by more than half of the tolerance.
+spec fn beats(request: Request, value: F64, other: F64) -> Bool {
+  match request.end {
+    :largest => value > other + request.tolerance / 2.0
+    :smallest => -value > -other + request.tolerance / 2.0
+  }
+}
 
 pub fn Search.new(start: [F64], request: Request) -> Search {
   request.check(start)
@@ -156,6 +170,13 @@ fn tie_margin(request: Request) -> F64 { request.tolerance / 2.0 }
 // A locked pair that enough rival values beat, by more than the margin, has no place in the quota.
 fn Search.unlock_outranked(edit self, rivals: [F64], margin: F64) {
   claim every finished in @basis.locked { finished.is_among(old @basis.locked) }
+  claim if @basis.locked.size >= @quota() {
+    every finished in @basis.locked {
+      every rival in rivals {
+        not (@request.end.extremity(rival) > @request.end.extremity(finished.value) + margin)
+      }
+    }
+  }
 
   end = @request.end
   while @basis.locked.find_min_by(finished => end.extremity(finished.value)) is some(worst) {
