@@ -40,7 +40,11 @@ pub fn find<E>(
   budget: Size,
 ) -> Solution fails E | BadProduct | BadRequest {
   claim if succeeds { identical(result.state.request, wanted) }
-  claim if succeeds { result.products() <= budget }
+  claim pair.apply.calls.size <= budget
+  claim if succeeds {
+    result.products() <= budget and result.products() == pair.apply.calls.size
+  }
+
   claim if succeeds and result.missing > 0 { result.products() == budget }
   claim if succeeds {
     every found in result.pairs { pair.was_measured(found) }
@@ -58,6 +62,7 @@ pub fn Solution.resume<E>(edit self, multiply: fn([F64], edit [F64]) fails E, bu
     fails E | BadProduct {
   claim identical(@state.request, old @state.request)
   claim @products() <= old @products() + budget
+  claim @products() == old @products() + pair.apply.calls.size
   claim if succeeds and @missing > 0 { @products() == old @products() + budget }
   claim if fails { identical(@pairs, old @pairs) and @missing == old @missing }
   claim pair.are_measured(@state.basis.locked, old @state.basis.locked)
@@ -69,6 +74,7 @@ pub fn Solution.resume<E>(edit self, multiply: fn([F64], edit [F64]) fails E, bu
   while @state.missing() > 0 and left > min(@state.guess_count(), budget / 2) {
     // Each step spends exactly one product.
     invariant left >= 0 and @products() + left == old @products() + budget
+    invariant pair.apply.calls.size + left == budget
     invariant pair.are_measured(@state.basis.locked, old @state.basis.locked)
     decreases left
 
@@ -77,6 +83,8 @@ pub fn Solution.resume<E>(edit self, multiply: fn([F64], edit [F64]) fails E, bu
   }
 
   guesses = @state.measure_guesses(multiply, min(@state.guess_count(), left))
+  prove guesses.count(found => found.is_converged) == 0
+  prove @state.basis.locked.count(found => found.is_converged) == @state.basis.locked.size
   @pairs = in_order(@state.basis.locked, guesses, @state.request.end)
   @missing = @state.missing()
 }
@@ -84,6 +92,8 @@ pub fn Solution.resume<E>(edit self, multiply: fn([F64], edit [F64]) fails E, bu
 fn in_order(locked: [Pair], take guesses: List<Pair>, end: End) -> List<Pair> {
   claim is_permutation(result, old guesses + locked)
   claim is_sorted_from(end, result)
+  claim result.count(found => found.is_converged)
+    == (old guesses).count(found => found.is_converged) + locked.count(found => found.is_converged)
 
   guesses.extend(locked)
   guesses.sort_by(found => -end.extremity(found.value))
@@ -108,3 +118,5 @@ pub fn Solution.basis_size(self) -> Int {
 
   @state.basis.size()
 }
+
+internal spec fn Solution.locked(self) -> [Pair] { @state.basis.locked }

@@ -38,15 +38,25 @@ internal fn Pair.measure<E>(
   multiply: fn([F64], edit [F64]) fails E,
   take vector: List<F64>,
 ) -> Pair {
-  claim if succeeds { was_measured(result) }
+  claim apply.calls.size == 1
+  claim if succeeds { was_measured(result) and not result.is_converged }
 
   _ = vectors.normalize(edit vector)
-  var product = apply(multiply, vector)
+  product = apply(multiply, vector)
   value = vectors.dot(vector, product)
+  residual = residual_of(product, value, vector)
+  Pair { value, vector, residual, is_converged: false }
+}
+
+fn residual_of(take product: List<F64>, value: F64, vector: [F64]) -> F64 {
+  require product.size == vector.size
+
+  claim identical(result, vectors.length(errors_of(old product, value, vector)))
+
   spec errors = errors_of(product, value, vector)
   vectors.add_multiple(edit product, -value, vector)
   prove identical(product[..], errors)
-  Pair { value, vector, residual: vectors.length(product), is_converged: false }
+  vectors.length(product)
 }
 
 // Returns the pair marked as converged, or none if its residual doesn't meet the tolerance.

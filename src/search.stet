@@ -120,7 +120,11 @@ pub fn Search.measure_guesses<E>(
   claim identical(self, Search { ..old self, products: @products })
 
   var guesses = List<Pair>()
-  for ritz in @ranked()[..count] {
+  for done, ritz in @ranked()[..count] {
+    invariant guesses.size == done and pair.apply.calls.size == done
+    invariant @products == old @products + done
+    invariant every guess in guesses { not guess.is_converged and pair.was_measured(guess) }
+
     @products += 1
     guesses.push(Pair.measure(multiply, @basis.straighten(@basis.vector_of(ritz), guesses)))
   }
@@ -169,6 +173,7 @@ fn tie_margin(request: Request) -> F64 { request.tolerance / 2.0 }
 
 // A locked pair that enough rival values beat, by more than the margin, has no place in the quota.
 fn Search.unlock_outranked(edit self, rivals: [F64], margin: F64) {
+  claim identical(@request, old @request) and @basis.locked.size <= old @basis.locked.size
   claim every finished in @basis.locked { finished.is_among(old @basis.locked) }
   claim if @basis.locked.size >= @quota() {
     every finished in @basis.locked {
