@@ -39,6 +39,8 @@ pub fn find<E>(
   wanted: Request,
   budget: Size,
 ) -> Solution fails E | BadProduct | BadRequest {
+  claim (fails BadRequest) == not can_be_met(wanted, start)
+  claim can_be_met(wanted, start) or pair.apply never called
   claim if succeeds { identical(result.state.request, wanted) }
   claim pair.apply.calls.size <= budget
   claim if succeeds {
@@ -100,6 +102,17 @@ fn in_order(locked: [Pair], take guesses: List<Pair>, end: End) -> List<Pair> {
   guesses
 }
 
+spec fn can_be_met(wanted: Request, start: [F64]) -> Bool {
+  has_direction = (every x in start { x.is_finite() }) and (any x in start { x != 0.0 })
+  has_room =
+    wanted.basis_limit is not some(limit) or limit >= wanted.count + 2 or limit >= start.size
+  has_direction
+    and has_room
+    and 1 <= wanted.count <= start.size
+    and wanted.tolerance.is_finite()
+    and wanted.tolerance > 0.0
+}
+
 spec fn is_sorted_from(end: End, pairs: [Pair]) -> Bool {
   every i in 1..pairs.size {
     match end {
@@ -115,6 +128,7 @@ pub fn Solution.products(self) -> Int { @state.products }
 // How many vectors the basis holds now.
 pub fn Solution.basis_size(self) -> Int {
   claim result <= (@state.request.basis_limit else (2 * @state.request.count + 20))
+  claim result >= @state.basis.locked.size + @state.basis.active.size
 
   @state.basis.size()
 }
