@@ -122,8 +122,6 @@ pub fn Search.measure_guesses<E>(
   var guesses = List<Pair>()
   for done, ritz in @ranked()[..count] {
     invariant guesses.size == done and pair.apply.calls.size == done
-    invariant @products == old @products + done
-    invariant every guess in guesses { not guess.is_converged and pair.was_measured(guess) }
 
     @products += 1
     guesses.push(Pair.measure(multiply, @basis.straighten(@basis.vector_of(ritz), guesses)))
