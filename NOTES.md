@@ -9,6 +9,9 @@
 - **Does "largest" mean by value or by magnitude?** By value, so -9 is smaller than 1.
 - **What does the basis limit count?** The locked vectors, the ones being searched and the next one
   to multiply. It leaves out one work vector, and the copies that are returned.
+- **How sure does rule 5 have to be?** No method that only multiplies can be certain of it. One
+  search from a random vector guards it, and README.md says when that can miss. A second search
+  would make a miss much rarer, but would cost as many products again as the first.
 
 ## Rules that must always hold
 1. A pair is marked converged only when its residual meets the tolerance, and every residual comes

@@ -76,7 +76,9 @@ are distinct and that your start has a part along each wanted vector, set `trust
 
 No method that only multiplies can be certain that nothing is hidden. A value is likeliest to be
 passed over if it's within a few tolerances of one that's returned, or within the square root of m
-tolerances of a cluster of m values. So keep the tolerance well below the gaps that matter to you.
+tolerances of a cluster of m values. In trials where the wanted values were some 1 to 30 tolerances
+apart, about one search in 500 passed over one. So keep the tolerance well below the gaps that
+matter to you.
 
 ## Memory and time
 
@@ -89,28 +91,45 @@ products, 5 seconds and 145 MB. With a limit of 40, the package's own work is ab
 
 ## What's proved
 
-- A pair is marked converged only if its `residual` is within the tolerance. That the residual is
-  computed correctly is only tested.
-- The basis never holds more vectors than the limit.
+- Every returned pair's `residual` is the length of `y - value * vector`, where `y` is what your
+  function answered for that very vector, in this call or an earlier one. The routine that takes a
+  vector's length is only tested.
+- A pair is marked converged only if its `residual` is within the tolerance.
+- The basis never holds more vectors than the limit. That counts the locked vectors, the ones being
+  searched and the next one. The memory that a search takes is only tested.
 - `missing` is exactly `count` less the number of pairs that are marked converged, and there are
   never more than `count` pairs.
 - The pairs are sorted, most extreme first.
-- `products()` grows by at most the budget, and a call that returns with pairs missing has spent all
-  of it. That `products()` counts every call of your function is only tested.
+- Your function is never called more often than the budget, and `products()` counts every call, even
+  one that fails. A call that returns with pairs missing has spent all of its budget.
+- Unless the start is trusted, a search finishes only when the pair that it found last beats none of
+  the others by more than half of the tolerance. That this pair comes from a fresh search, and is
+  the best that's left, is only tested.
+- Measuring the approximations at a pause changes nothing in the search but its count of products.
 - A `resume` that fails leaves `pairs` and `missing` as they were.
+- `find` fails with a `BadRequest` exactly when the start is all zeros or isn't finite, the
+  tolerance isn't finite and positive, or `count` or `basis_limit` is outside the range given above.
+  It then hasn't called your function.
 
-The proofs are checked with the operators that this project passes, and are about calls that don't
-panic.
+proved.stet runs the package on an operator that may answer anything, or fail, so these hold
+whatever yours does. They're about calls that don't panic.
 
 ## What's only tested
 
 The tests use matrices with known spectra, including repeated and nearly tied values, poor starts,
-and scales from 1e-280 to 1e280. They check that:
+and scales from 1e-280 to 1e280. Most are small, some have up to 8,192 rows, and test/million.stet
+runs the built package on a million. They check that:
 
-- the search converges, and to the extreme pairs
+- the search converges, and to the extreme pairs, even if one is hidden from the start and is only a
+  few tolerances better than its rival
 - each residual matches one that's computed separately, and the vectors are perpendicular and of
-  length 1
+  length 1, even after thousands of restarts
 - pausing anywhere, or recovering from a failed product, gives the very same pairs as one run
+- a search holds no more memory than "Memory and time" says
+- `trusts_start` saves the fresh search
 
-Indexes and sizes are checked at run time. Nothing checks that the operator is symmetric. If it
-isn't, the residuals are still true, but the search may never finish or may miss the extremes.
+## What's checked at run time
+
+Indexes and sizes are, and so is each product, for `BadProduct`. Nothing checks that the operator is
+symmetric. If it isn't, the residuals are still true, but the search may never finish or may miss
+the extremes.
