@@ -29,6 +29,13 @@ test "the operator's scale doesn't matter" {
   matrix.expect_solved(request, matrix.find(random_vector(30, 3), request))
 }
 
+test "a start whose tail has nearly underflowed is as good as any other" {
+  matrix = Matrix.diagonal(List.filled_by(12, i => F64(i + 1)))
+  start = [1.0] + List.filled(4, 5e-324) + List.filled(7, 0.0)
+  request = Request { count: 3, end: :largest, tolerance: 1e-9, basis_limit: 7 }
+  matrix.expect_solved(request, matrix.find(start, request))
+}
+
 test "many locked pairs don't keep the last ones from a loose tolerance" {
   matrix = Matrix.diagonal(List.filled_by(60, i => F64(i)))
   request = Request { count: 30, end: :smallest, tolerance: 1e-2, basis_limit: 36 }
