@@ -14,6 +14,17 @@ test "normalizing returns the old length, and leaves zero alone" {
   expect normalize(edit zero) == 0.0 and zero == [0.0, 0.0]
 }
 
+test "normalizing keeps any direction and gives it length 1, at any scale" (items: [i8; 5]) {
+  if items.all(item => item == 0) { return }
+  size = F64(items.sum(item => Int(item) * Int(item))).sqrt()
+
+  for scale in [5e-324, 1e-320, 1e-313, 1e-308, 1e-160, 1.0, 1e160, 1.4e306] {
+    var vector = items.map(item => F64(item) * scale)
+    _ = normalize(edit vector)
+    for i, item in items { expect vector[i].is_near(F64(item) / size, 1e-15) }
+  }
+}
+
 // Small whole numbers, so that sums are exact in any order.
 fn whole_numbers(rows: Size, columns: Size) -> List<List<F64>> {
   List.filled_by(rows, i => List.filled_by(columns, j => F64((i * 7 + j * j) % 11 - 5)))

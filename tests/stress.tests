@@ -28,3 +28,17 @@ test "awkward spectra are solved at loose and tight tolerances" (
   solution = matrix.find(random_vector(size, seed), request)
   matrix.expect_solved(request, solution)
 }
+
+test "the operator only gets vectors of length 1, however uneven the start" (end: End, seed: u32) {
+  var rng = random.new(seed)
+  matrix = Matrix.diagonal(draw_spectrum(:uniform, 12, 0.0, edit rng))
+  request = Request { count: 1 + rng.below(3), end, tolerance: 1e-9, basis_limit: 8 }
+  tail = [5e-324, 1e-320, 1e-313, 1e-300, 1e-160, 1e-16][rng.below(6)]
+  start = [1.0] + List.filled_by(11, _ => tail * F64(rng.between(-3, 3)))
+  solution = lanczos.find((x, edit y) => {
+    expect x.sum(item => item * item).is_near(1.0, 1e-14)
+    matrix.multiply(x, edit y)
+  }, start, request, 20_000)
+
+  matrix.expect_solved(request, solution)
+}
