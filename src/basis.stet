@@ -38,7 +38,6 @@ pub fn Basis.new(start: [F64], limit: Size) -> Basis {
   require limit >= 1
 
   var next = copy start
-  vectors.divide(edit next, vectors.largest_magnitude(start))
   _ = vectors.normalize(edit next)
   Basis { dimension: start.size, limit, next, rng: random.stream(0, random_stream) }
 }

@@ -32,14 +32,21 @@ pub fn largest_magnitude(vector: [F64]) -> F64 {
 }
 
 // Multiplying by the reciprocal would overflow for the tiniest divisors.
-pub simd fn divide(edit vector: [F64], divisor: F64) {
+simd fn divide(edit vector: [F64], divisor: F64) {
   for edit x in vector { x /= divisor }
 }
 
 // Scales a vector to length 1, unless it's zero, and returns the length that it had.
 pub fn normalize(edit vector: [F64]) -> F64 {
   before = length(vector)
-  if before > 0.0 { divide(edit vector, before) }
+  if F64.smallest_normal() <= before < F64.infinity() {
+    divide(edit vector, before)
+  } else if before > 0.0 {
+    // This length has overflowed or lost digits, so it's taken again at a better scale.
+    divide(edit vector, largest_magnitude(vector))
+    divide(edit vector, length(vector))
+  }
+
   before
 }
 

@@ -1,6 +1,6 @@
 import lanczos { End, Request }
 import random
-import ./model { Matrix, random_vector }
+import ./model { Matrix, expect_perpendicular, random_vector }
 
 type Shape = uniform | decaying | near_ties | low_rank
 
@@ -41,4 +41,26 @@ test "the operator only gets vectors of length 1, however uneven the start" (end
   }, start, request, 20_000)
 
   matrix.expect_solved(request, solution)
+}
+
+test "a function that answers at random causes no panic, and gets perpendicular vectors" (
+  end: End,
+  seed: u32,
+) {
+  var rng = random.new(seed)
+  size = 1 + rng.below(12)
+  count = 1 + rng.below(size)
+  request = Request { count, end, tolerance: 1e-9, basis_limit: count + 2 + rng.below(4) }
+  solution = lanczos.find(
+    (x, edit y) => {
+      expect x.sum(item => item * item).is_near(1.0, 1e-14)
+      scale = [0.0, 5e-324, 1e-320, 1e-160, 1.0, 1e299][rng.below(6)]
+      for edit item in y { item = scale * F64(rng.between(-1, 1)) }
+    },
+    random_vector(size, seed),
+    request,
+    60,
+  )
+
+  expect_perpendicular(solution.pairs, 1e-14)
 }
