@@ -48,3 +48,21 @@ test "a bad item is noticed in any stripe of a product" {
     y[at] = each(F64.nan(), F64.infinity(), 1e301)
   }, List.filled(1100, 1.0), request, 1) fails lanczos.BadProduct {}
 }
+
+// Equal items make a sum's rounding errors pile up, where random ones would cancel.
+test "a long, level mode meets a tight tolerance" {
+  size = 100_000
+  request = Request {
+    count: 1,
+    end: :largest,
+    tolerance: 2e-15,
+    basis_limit: 3,
+    trusts_start: true,
+  }
+
+  solution = lanczos.find((x, edit y) => {
+    for i in 0..size { y[i] = (x[(i + size - 1) % size] + x[(i + 1) % size]) / 2.0 }
+  }, List.filled(size, 1.0), request, 10)
+
+  expect solution.missing == 0 and solution.pairs[0].value.is_near(1.0, 2e-15)
+}
