@@ -61,3 +61,17 @@ test "components match plain sums, on both sides of a stripe's edge" {
 
   expect components(rows[0], rows.map(row => row[..])) == plain
 }
+
+test "no sum loses accuracy as its vectors get longer" {
+  size = each(100, 5003, 60_001, 200_003)
+  item = each(0.1, 0.7, 1.0 / 3.0)
+  level = List.filled(size, item)
+  squares = F64(size) * item * item
+  expect (dot(level, level) / squares).is_near(1.0, 1e-15)
+  expect (components(level, [level[..]])[0] / squares).is_near(1.0, 1e-15)
+
+  for scale in [1e-200, 1.0, 1e200] {
+    peaked = [scale] + List.filled(size, scale * item)
+    expect (length(peaked) / scale / (1.0 + squares).sqrt()).is_near(1.0, 1e-15)
+  }
+}
