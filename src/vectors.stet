@@ -1,6 +1,10 @@
 // Arithmetic on the long vectors, where nearly all of the package's time goes.
 
-import math
+import math { ExactSum }
+
+// The loops take the vectors a stripe at a time, so that the stripe that they use again stays in
+// the cache. The stripes' sums are added exactly, so rounding errors don't grow with the size.
+const stripe_size = 512
 
 // Between these, a sum of squares has neither overflowed nor lost digits to underflow.
 const least_safe_squares = 1e-280
@@ -9,7 +13,13 @@ const most_safe_squares = 1e280
 pub simd fn dot(a: [F64], b: [F64]) -> F64 {
   require a.size == b.size
 
-  math.dot(a, b)
+  var total = ExactSum.new()
+  for from in 0..a.size by stripe_size {
+    to = min(from + stripe_size, a.size)
+    total.add(math.dot(a[from..to], b[from..to]))
+  }
+
+  total.value()
 }
 
 // The Euclidean length, at any scale. A plain sum of squares would call a residual of 1e-200 zero.
@@ -22,7 +32,13 @@ pub fn length(vector: [F64]) -> F64 {
 
   largest = largest_magnitude(vector)
   if largest == 0.0 { return 0.0 }
-  largest * math.sum_of(vector, x => (x / largest) * (x / largest)).sqrt()
+
+  var total = ExactSum.new()
+  for stripe in vector.chunks(stripe_size) {
+    total.add(math.sum_of(stripe, x => (x / largest) * (x / largest)))
+  }
+
+  largest * total.value().sqrt()
 }
 
 pub fn largest_magnitude(vector: [F64]) -> F64 {
@@ -58,22 +74,20 @@ pub simd fn add_multiple(edit target: [F64], weight: F64, vector: [F64]) {
   for i in 0..target.size { target[i] += weight * vector[i] }
 }
 
-// The loops below take the vectors a stripe at a time, so that the stripe that they use again stays
-// in the cache, and each long vector is read from memory only once.
-const stripe_size = 512
-
 // How many items of a combination are summed in registers at once.
 const lanes = 32
 
 // The target's dot product with each of the directions.
 pub simd fn components(target: [F64], directions: [[F64]]) -> List<F64> {
-  var totals = List.filled(directions.size, 0.0)
+  var totals = List.filled(directions.size, ExactSum.new())
   for from in 0..target.size by stripe_size {
     to = min(from + stripe_size, target.size)
-    for i, direction in directions { totals[i] += math.dot(target[from..to], direction[from..to]) }
+    for i, direction in directions {
+      totals[i].add(math.dot(target[from..to], direction[from..to]))
+    }
   }
 
-  totals
+  totals.map(total => total.value())
 }
 
 // Adds weights[i] * vectors[i] to the target, for each i. A vector with no weight isn't read.
