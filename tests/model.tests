@@ -68,6 +68,23 @@ pub fn Matrix.rings(count: Size, ring_size: Size) -> Matrix {
   Matrix { form: :rows(rows), spectrum }
 }
 
+// Moves the values of pairs that have been found to 0, as a user does to search for the next ones.
+pub fn Matrix.deflated(self, pairs: [Pair]) -> Matrix {
+  size = @spectrum.size
+  var rows = square(size, (_, _) => 0.0), spectrum = copy @spectrum
+  for i in 0..size {
+    @multiply(List.filled_by(size, j => F64(Int(i == j))), edit rows[i])
+  }
+
+  for pair in pairs {
+    rows = square(size, (i, j) => rows[i][j] - pair.value * pair.vector[i] * pair.vector[j])
+    at = spectrum.find_min_by(value => (value - pair.value).abs()) else panic("it has values")
+    spectrum[at] = 0.0
+  }
+
+  Matrix { form: :rows(rows), spectrum }
+}
+
 pub fn random_vector(size: Size, seed: Int) -> List<F64> {
   var rng = random.new(seed)
   List.filled_by(size, _ => rng.normal())

@@ -97,6 +97,13 @@ test "a start from a common seed doesn't hide a repeated value" {
   matrix.expect_solved(request, matrix.find(start, request))
 }
 
+test "a second search finds the copy that the first one left" {
+  matrix = Matrix.diagonal([1.0, 1.0, 0.9] + List.filled_by(57, i => F64(i) / 100.0))
+  request = Request { count: 1, end: :largest, tolerance: 1e-6 }
+  rest = matrix.deflated(matrix.find([1.0; 60], request).pairs)
+  rest.expect_solved(request, rest.find([1.0; 60], request))
+}
+
 type Start = ones | first_axis | drawn
 
 test "any spectrum with ties is solved" (
