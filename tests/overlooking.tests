@@ -106,6 +106,14 @@ test "a second search finds the copy that the first one left" {
 
 type Start = ones | first_axis | drawn
 
+fn Start.vector(self, size: Size, seed: u32) -> List<F64> {
+  match self {
+    :ones => List.filled(size, 1.0)
+    :first_axis => List.filled_by(size, i => F64(Int(i == 0)))
+    :drawn => random_vector(size, seed)
+  }
+}
+
 test "any spectrum with ties is solved" (
   values: [u8; 16],
   seed: u32,
@@ -126,11 +134,23 @@ test "any spectrum with ties is solved" (
   wanted = 1 + Int(count % 16)
   tolerance = if is_loose { 1e-4 } else { 1e-11 }
   request = Request { count: wanted, end, tolerance, basis_limit: wanted + 2 + Int(room % 8) }
-  vector = match start {
-    :ones => List.filled(16, 1.0)
-    :first_axis => [1.0] + List.filled(15, 0.0)
-    :drawn => random_vector(16, seed)
-  }
+  matrix.expect_solved(request, matrix.find(start.vector(16, seed), request))
+}
 
-  matrix.expect_solved(request, matrix.find(vector, request))
+test "taking any search's pairs out of the operator hides nothing from the next" (
+  seed: u32,
+  end: End,
+  start: Start,
+) {
+  var rng = random.new(seed)
+  count = 1 + rng.below(3)
+  copies = count + 1 + rng.below(6)
+  spectrum = List.filled_by(24, i => if i < 24 - copies { 0.8 * rng.float() } else { 1.0 })
+  var matrix = Matrix.diagonal(spectrum.map(value => if end == :largest { value } else { -value }))
+  request = Request { count, end, tolerance: 1e-8, basis_limit: count + 6 + rng.below(8) }
+  for _ in 0..3 {
+    solution = matrix.find(start.vector(24, seed), request)
+    matrix.expect_solved(request, solution)
+    matrix = matrix.deflated(solution.pairs)
+  }
 }
