@@ -37,6 +37,7 @@
 - Values that are within half of the tolerance of each other are tied, and either may be returned.
 - A tolerance that can't be reached isn't an error. The budget runs out, and the residuals of the
   approximations show how close it got.
-- The random vectors come from a fixed seed, so the same call always gives the same answer. A
-  vector's sign is arbitrary.
+- The fresh search spends one product on a seed for its random vectors. So the same call gives the
+  same answer, as long as the operator does, to the last bit. A vector's sign is arbitrary, and so
+  is the choice among a repeated value's vectors.
 - A call of the operator that fails still counts in `products()`.

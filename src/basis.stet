@@ -124,6 +124,12 @@ pub fn Basis.lock_first(edit self, take finished: Pair) {
 // Gives a locked pair's direction back to the search.
 pub fn Basis.unlock(edit self, at: Size) { _ = @locked.remove(at) }
 
+// Makes all later noise depend on every bit of the next vector, and so on the last product.
+pub fn Basis.reseed(edit self) {
+  next = @next else return
+  for x in next { @rng = random.new(@rng.next() ^ x.bits()) }
+}
+
 // Drops the active vectors, and adds enough noise to the next one to put every direction in it.
 pub fn Basis.start_afresh(edit self) {
   require @locked.size < min(@dimension, @limit)

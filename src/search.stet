@@ -32,6 +32,8 @@ pub type Search {
   turn: Size = 0,
   // The residual that the first candidate had when it was last polished.
   polished_from: F64 = F64.infinity(),
+  // Whether the noise depends on the operator yet.
+  is_reseeded: Bool = false,
 }
   claim @basis.limit <= (@request.basis_limit else (2 * @request.count + 20))
   claim @basis.locked.size <= @request.count
@@ -80,6 +82,15 @@ fn Search.start_afresh(edit self) {
   @schedule_review()
 }
 
+// Noise that every search shares may have no part along a wanted vector, as when the caller has
+// taken an earlier search's pairs out of the operator. So the first fresh search is given up after
+// one product, which seeds the noise for all the others.
+fn Search.reseed(edit self) {
+  @basis.reseed()
+  @is_reseeded = true
+  @start_afresh()
+}
+
 // Makes exactly one product. If that fails, the step can be tried again.
 pub fn Search.step<E>(edit self, multiply: fn([F64], edit [F64]) fails E) {
   require @missing() > 0
@@ -92,6 +103,8 @@ pub fn Search.step<E>(edit self, multiply: fn([F64], edit [F64]) fails E) {
   if @candidates > 0 {
     return @try_to_lock(Pair.measure(multiply, @basis.straighten(@basis.active[0], [])))
   }
+
+  if not @is_reseeded and @is_on_last_pair() and not @basis.active.is_empty() { @reseed() }
 
   // This only happens when the candidates spanned all the space that's left, and one fell short.
   if not @basis.can_grow() { @basis.restart(@ranked()[..@basis.active.size - 1]) }

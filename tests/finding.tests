@@ -108,7 +108,7 @@ test "the vectors stay perpendicular through thousands of restarts, finished or 
   while solution.missing > 0 {
     solution.resume((x, edit y) => matrix.multiply(x, edit y), 1000)
     expect_perpendicular(solution.pairs, 2e-15)
-    expect solution.products() < 50_000
+    expect solution.products() < 100_000  // It takes 30,000 to 70,000, by the luck of the noise.
   }
 
   matrix.expect_solved(request, solution)
