@@ -46,6 +46,12 @@ test "rounding errors don't make copies of one value displace each other" {
   matrix.expect_solved(request, matrix.find([1.0; 30], request, budget: 500))
 }
 
+test "a long search for a repeated value ends" {
+  ring = Matrix.rings(1, 41)
+  request = Request { count: 2, end: :largest, tolerance: 1e-13, basis_limit: 4 }
+  ring.expect_solved(request, ring.find(random_vector(41, 1), request, budget: 5000))
+}
+
 test "a multiple of the identity has as many pairs as are asked for" {
   matrix = Matrix.diagonal(List.filled(30, each(0.0, 1.0, -7.0)))
   request = Request { count: each(1, 5, 30), end: each(End.all), tolerance: 1e-12 }
