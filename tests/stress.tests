@@ -64,3 +64,22 @@ test "a function that answers at random causes no panic, and gets perpendicular 
 
   expect_perpendicular(solution.pairs, 1e-14)
 }
+
+test "a pair that nothing beats is never given up, however long the search" (end: End, seed: u32) {
+  set_time_limit(120s)
+  var rng = random.new(seed)
+  count = 2 + rng.below(2)
+  best = if end == :largest { 1.0 } else { -1.0 }
+  others = [0.99 * best] + List.filled_by(8, _ => best * (1.9 * rng.float() - 1.0))
+  matrix = Matrix.reflected(List.filled(count, best) + others)
+  request = Request { count, end, tolerance: 2e-14, basis_limit: count + 2 + rng.below(2) }
+
+  var solution = matrix.find(random_vector(matrix.spectrum.size, seed), request, budget: 0)
+  while solution.missing > 0 {
+    unbeaten = solution.pairs.filter(pair => pair.is_converged and pair.value.is_near(best, 1e-9))
+    solution.resume((x, edit y) => matrix.multiply(x, edit y), 100)
+    expect unbeaten.all(pair => solution.pairs.has(pair)) and solution.products() < 50_000
+  }
+
+  matrix.expect_solved(request, solution)
+}
