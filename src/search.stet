@@ -155,9 +155,10 @@ fn Search.review(edit self) {
   ranked = @ranked()
 
   // Each Ritz value vouches for a true one that's at least as extreme, even before it converges.
-  // But it carries the projection's rounding errors, which mustn't pass for a better value.
+  // But it carries the projection's rounding errors, which mustn't pass for a better value. Every
+  // step may add to them.
   values = ranked.map(ritz => ritz.value)
-  rounding = 100.0 * F64.epsilon() * vectors.largest_magnitude(values)
+  rounding = 100.0 * F64.epsilon() * F64(@products) * vectors.largest_magnitude(values)
   @unlock_outranked(values, max(tie_margin(@request), rounding))
 
   lockable = min(max(@quota() - @basis.locked.size, 1), ranked.size)
