@@ -113,3 +113,17 @@ test "the vectors stay perpendicular through thousands of restarts, finished or 
 
   matrix.expect_solved(request, solution)
 }
+
+test "pairs that barely meet the tolerance don't keep the next one from it" {
+  chain = Matrix.chain(20)
+  count = each(5, 8)
+  request = Request { count, end: :largest, tolerance: 8e-15, basis_limit: count + 4 }
+  chain.expect_solved(request, chain.find(random_vector(20, 20), request))
+}
+
+test "a polish that didn't help isn't the last" {
+  size = each(29, 35, 41, 50)
+  ring = Matrix.rings(1, size)
+  request = Request { count: each(5, 8), end: :largest, tolerance: 4e-15 }
+  ring.expect_solved(request, ring.find(random_vector(size, size), request))
+}
