@@ -83,3 +83,16 @@ test "a pair that nothing beats is never given up, however long the search" (end
 
   matrix.expect_solved(request, solution)
 }
+
+test "any tolerance that rounding allows is reached" (is_ring: Bool, seed: u32) {
+  set_time_limit(120s)
+  var rng = random.new(seed)
+  size = 20 + rng.below(20)
+  matrix = if is_ring { Matrix.rings(1, size) } else { Matrix.chain(size) }
+  count = 5 + rng.below(8)
+
+  // The largest magnitude is 4.
+  tolerance = 4e-15 * (1.5 + rng.float())
+  request = Request { count, end: :largest, tolerance, basis_limit: count + 3 + rng.below(6) }
+  matrix.expect_solved(request, matrix.find(random_vector(size, seed), request))
+}
