@@ -29,14 +29,17 @@
 - An unfinished call spends its last products on measuring approximations, but never more than half
   of its budget. So a small budget, or a stop just after a fresh search begins, returns fewer than
   `count` pairs. A budget of 0 or 1 returns only the converged ones.
-- A pair is marked converged when it's locked, which is done from the end inward and well inside the
-  tolerance. So an approximation can meet the tolerance and still count as missing.
+- A pair is marked converged when it's locked, which is done from the end inward and, as far as
+  rounding allows, well inside the tolerance. So an approximation can meet the tolerance and still
+  count as missing.
 - `missing` can go up between calls, when a locked pair turns out not to be among the extremes.
 - With a count of 1, the only pair is the last one, so noise is added to the start at once, unless
   the start is trusted.
 - Values that are within half of the tolerance of each other are tied, and either may be returned.
 - A tolerance that can't be reached isn't an error. The budget runs out, and the residuals of the
   approximations show how close it got.
+- Near the limit of rounding, the search sometimes starts again from its best approximation alone. A
+  stop soon after that returns worse approximations of the other missing pairs than an earlier one.
 - The fresh search spends one product on a seed for its random vectors. So the same call gives the
   same answer, as long as the operator does, to the last bit. A vector's sign is arbitrary, and so
   is the choice among a repeated value's vectors.

@@ -32,6 +32,10 @@ pub type Search {
   turn: Size = 0,
   // The residual that the first candidate had when it was last polished.
   polished_from: F64 = F64.infinity(),
+  // How many products had been made by then.
+  polished_at: Int = 0,
+  // The largest magnitude of any Ritz value so far, which sets the size of rounding errors.
+  magnitude: F64 = 0.0,
   // Whether the noise depends on the operator yet.
   is_reseeded: Bool = false,
 }
@@ -158,7 +162,8 @@ fn Search.review(edit self) {
   // But it carries the projection's rounding errors, which mustn't pass for a better value. Every
   // step may add to them.
   values = ranked.map(ritz => ritz.value)
-  rounding = 100.0 * F64.epsilon() * F64(@products) * vectors.largest_magnitude(values)
+  @magnitude = max(@magnitude, vectors.largest_magnitude(values))
+  rounding = 100.0 * F64.epsilon() * F64(@products) * @magnitude
   @unlock_outranked(values, max(tie_margin(@request), rounding))
 
   lockable = min(max(@quota() - @basis.locked.size, 1), ranked.size)
@@ -220,8 +225,11 @@ fn Search.try_to_lock(edit self, take measured: Pair) {
       or identical(some(found), measured.converged(@request.tolerance))
   }
 
-  residual = measured.residual
-  finished = measured.converged(@request.tolerance) else return @reject(residual)
+  if @is_worth_polishing(measured.residual) { return @polish(measured.residual) }
+  finished = measured.converged(@request.tolerance) else {
+    @candidates = 0
+    return
+  }
 
   // A measured value is free of the projection's errors, so it settles what a review couldn't.
   @unlock_outranked([finished.value], tie_margin(@request))
@@ -231,14 +239,28 @@ fn Search.try_to_lock(edit self, take measured: Pair) {
   if @is_on_last_pair() { @start_afresh() }
 }
 
-// A candidate's estimate was too hopeful, which happens when rounding errors have built up over
-// many restarts. Starting again from it alone polishes it in a few steps, but throws away the other
-// approximations. So that stops once it no longer helps, as when the tolerance can't be reached.
-fn Search.reject(edit self, residual: F64) {
+// A candidate's estimate is too hopeful when rounding errors have built up over many restarts.
+// Starting again from it alone sheds them in a few steps, but throws away the other approximations.
+fn Search.polish(edit self, residual: F64) {
   @candidates = 0
-  if residual < @polished_from / 2.0 {
-    @polished_from = residual
-    @basis.start_from_first()
-    @schedule_review()
-  }
+  @polished_from = residual
+  @polished_at = @products
+  @basis.start_from_first()
+  @schedule_review()
+}
+
+fn Search.is_worth_polishing(self, residual: F64) -> Bool {
+  is_improving = residual < @polished_from / 2.0
+  if residual <= @request.tolerance { return is_improving and @crowds_later_pairs(residual) }
+
+  // A polish can fail by bad luck, so it's tried again whenever the search has doubled in length.
+  is_in_reach = @request.tolerance >= 2.0 * F64.epsilon() * @magnitude
+  is_improving or (is_in_reach and @products / 2 >= @polished_at)
+}
+
+// Whether rounding has taken a candidate so far past the locking threshold that its error, with
+// those of the locked pairs, could use up most of a later pair's tolerance.
+fn Search.crowds_later_pairs(self, residual: F64) -> Bool {
+  together = vectors.length(@basis.locked.map(finished => finished.residual) + [residual])
+  @missing() > 1 and residual > locking_threshold(@request) and together > 0.7 * @request.tolerance
 }
