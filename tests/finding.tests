@@ -42,6 +42,14 @@ test "many locked pairs don't keep the last ones from a loose tolerance" {
   matrix.expect_solved(request, matrix.find(random_vector(60, 4), request))
 }
 
+test "the errors of many locked pairs, taken together, leave room for another" {
+  matrix = Matrix.diagonal(List.filled_by(100, i => F64(i)))
+  request = Request { count: 50, end: :smallest, tolerance: 1e-2, basis_limit: 54 }
+  solution = matrix.find(random_vector(100, 4), request)
+  matrix.expect_solved(request, solution)
+  expect solution.pairs.sum(pair => pair.residual * pair.residual).sqrt() < request.tolerance / 2.0
+}
+
 test "a generous limit isn't filled when the pairs come easily" {
   matrix = Matrix.diagonal([100.0, 50.0] + List.filled_by(198, i => F64(i) / 200.0))
   request = Request { count: 2, end: :largest, tolerance: 1e-9, basis_limit: 200 }

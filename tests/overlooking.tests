@@ -71,6 +71,22 @@ test "nothing is missing only once the right pairs are in hand" {
   rings.expect_solved(request, solution)
 }
 
+test "all the pairs that hidden ones beat count as missing once those are seen" {
+  spectrum = [9.0, 8.0, 7.0, 6.0, 5.0, 4.0] + List.filled_by(54, i => F64(i) / 20.0)
+  matrix = Matrix.diagonal(spectrum)
+  request = Request { count: 4, end: :largest, tolerance: 1e-9 }
+  var solution = matrix.find(List.filled(3, 0.0) + List.filled(57, 1.0), request, budget: 0)
+  var missing = List<Int>()
+  for _ in 0..300 {
+    solution.resume((x, edit y) => matrix.multiply(x, edit y), 1)
+    missing.push(solution.missing)
+  }
+
+  missing.dedup()
+  expect missing == [4, 3, 2, 1, 4, 3, 2, 1, 0]
+  matrix.expect_solved(request, solution)
+}
+
 test "a trusted start that's nearly right saves most of the work" {
   chain = Matrix.chain(60)
   request = Request { count: 1, end: :smallest, tolerance: 1e-8, basis_limit: 8 }
