@@ -95,8 +95,9 @@ pub fn Basis.vector_of(self, ritz: Ritz) -> List<F64> {
 // Makes a vector that's about to be measured perpendicular to the locked pairs, and to the guesses
 // that go out with it. It nearly is already, but every restart adds a rounding error.
 pub fn Basis.straighten(self, take vector: List<F64>, guesses: [Pair]) -> List<F64> {
-  _ = orthonormalize(edit vector, @locked, [])
-  _ = orthonormalize(edit vector, guesses, [])
+  // If nothing were left of it, its residual would be 0, and it would pass for a converged pair.
+  left = orthonormalize(edit vector, @locked, []) * orthonormalize(edit vector, guesses, [])
+  if not (left > 0.0) { panic("an active vector has a direction of its own") }
   vector
 }
 
@@ -145,10 +146,9 @@ pub fn Basis.start_afresh(edit self) {
 pub fn Basis.start_from_first(edit self) {
   require @active.size >= 1
 
-  var first = @active.remove(0)
+  first = @active.remove(0)
   @restart([])
-  _ = orthonormalize(edit first, @locked, [])
-  @next = first
+  @next = @straighten(first, [])
 }
 
 // One draw is all but certain to do, as long as the basis doesn't span the whole space.
