@@ -11,7 +11,15 @@
   to multiply. It leaves out one work vector, and the copies that are returned.
 - **How sure does rule 5 have to be?** No method that only multiplies can be certain of it. One
   search from a random vector guards it, and README.md says when that can miss. A second search
-  would make a miss much rarer, but would cost as many products again as the first.
+  would make a miss much rarer, but would cost as many products again as the first. Or the last
+  pair could be taken 100 times further inside the tolerance. In 6,000 trials with near ties, that
+  cut the misses from 17 to none for 4% more products, but a dense spectrum took 12 times as many.
+- **Should a pair that meets the tolerance ever count as missing?** It does until it's locked, which
+  in a cluster can take many more products. Marking it sooner would end such searches, but would
+  weaken rule 5. In the other direction, a locked pair isn't missing until better ones are seen.
+- **Should the least basis limit be more than `count + 2`?** That's accepted, since it works for
+  values that are well apart. For close ones it can take 100 times the products of `count + 3`, and
+  no fixed limit is enough for every cluster.
 
 ## Rules that must always hold
 1. A pair is marked converged only when its residual meets the tolerance, and every residual comes

@@ -42,7 +42,7 @@ This prints 0.00003932, 0.00015728 and 0.00035388. demo/main.stet finds the tone
 | `count` | How many pairs to find, from 1 to the size of the starting vector. |
 | `end` | `:largest` or `:smallest`. Values keep their signs, so -9 is smaller than 1. |
 | `tolerance` | The largest residual that a converged pair may have. It's absolute, so scale it with your operator. Rounding keeps residuals above about 1e-15 times the largest magnitude of any eigenvalue. |
-| `basis_limit` | The most vectors that the basis may hold, finished ones included. The default is `2 * count + 20`. The least is `count + 2`, or the size of the starting vector, and one that small is slow. |
+| `basis_limit` | The most vectors that the basis may hold, finished ones included. The default is `2 * count + 20`. The least is `count + 2`, or the size of the starting vector, but see "Memory and time". |
 | `trusts_start` | Skips the guard against overlooked pairs (see below). The default is false. |
 
 `budget` is the most calls of your function that one `find` or `resume` may make.
@@ -77,7 +77,7 @@ are distinct and that your start has a part along each wanted vector, set `trust
 No method that only multiplies can be certain that nothing is hidden. A value is likeliest to be
 passed over if it's within a few tolerances of one that's returned, or within the square root of m
 tolerances of a cluster of m values. In trials where the wanted values were some 1 to 30 tolerances
-apart, about one search in 500 passed over one. So keep the tolerance well below the gaps that
+apart, about one search in 350 passed over one. So keep the tolerance well below the gaps that
 matter to you.
 
 ## Memory and time
@@ -86,8 +86,12 @@ Besides the basis it holds one work vector, the vectors in `pairs` (two sets, as
 them), and a few square matrices with a row for each basis vector. Keep just `solution.pairs` to
 free the rest.
 
-It uses one core. With a million rows, test/million.stet finds 4 pairs with a limit of 16 in 114
+It uses one core. With a million rows, test/million.stet finds 4 pairs with a limit of 16 in 115
 products, 5 seconds and 145 MB. With a limit of 40, the package's own work is about 50 ms a product.
+
+If unwanted values lie close to the wanted ones, leave the basis room for all of them. Finding 3 of
+5 values that are 1e-4 apart takes about 45,000 products with a limit of 5, 500 with 6, and 44 with
+8. A tighter cluster that doesn't fit may never finish.
 
 ## What's proved
 
@@ -122,6 +126,8 @@ runs the built package on a million. They check that:
 
 - the search converges, and to the extreme pairs, even if one is hidden from the start and is only a
   few tolerances better than its rival
+- taking one search's pairs out of the operator hides nothing from the next search
+- a converged pair that nothing beats is kept, and a tolerance a little above rounding is reached
 - each residual matches one that's computed separately, and the vectors are perpendicular and of
   length 1, even after thousands of restarts
 - pausing anywhere, or recovering from a failed product, gives the very same pairs as one run
@@ -130,6 +136,7 @@ runs the built package on a million. They check that:
 
 ## What's checked at run time
 
-Indexes and sizes are, and so is each product, for `BadProduct`. Nothing checks that the operator is
-symmetric. If it isn't, the residuals are still true, but the search may never finish or may miss
-the extremes.
+Indexes and sizes are, and so is each product, for `BadProduct`, and that no returned vector is
+zero. Nothing checks that the operator is symmetric. If it isn't, the residuals are still true, but
+the search may never finish or may miss the extremes. Nor is it checked that `resume` gets the same
+operator. With another, the pairs that had converged are returned with their old residuals.
