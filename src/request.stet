@@ -27,6 +27,18 @@ pub data Request {
   trusts_start: Bool = false,
 }
 
+// Asks for the pairs of K * v = value * M * v whose values are nearest a target, on either side.
+// The fields that a Request has too mean the same here.
+pub data ModeRequest {
+  count: Int,
+  // It has to be the one that the solver was made for.
+  target: F64,
+  // The largest that the length of K * v - value * M * v may be, over the length of M * v.
+  tolerance: F64,
+  basis_limit: Int? = none,
+  trusts_start: Bool = false,
+}
+
 pub type BadRequest =
   | start_not_finite
   | start_is_zero
@@ -46,6 +58,13 @@ BadRequest is Shown {
   }
 }
 
+// The target is NaN or an infinity. It isn't a case of BadRequest, since `find` can't fail with it.
+pub data BadTarget {}
+
+BadTarget is Shown {
+  fn text(self) -> Text { "target must be finite" }
+}
+
 internal fn Request.limit(self) -> Int { @basis_limit else (2 * @count + 20) }
 
 internal fn Request.check(self, start: [F64]) fails BadRequest {
@@ -58,3 +77,21 @@ internal fn Request.check(self, start: [F64]) fails BadRequest {
   least = min(@count + 2, start.size)
   if @limit() < least { fail :basis_limit_too_small(least) }
 }
+
+// The same request for the lowest pairs, which has the same limits and the same order of results.
+internal fn ModeRequest.plain(self) -> Request {
+  Request {
+    count: @count,
+    end: :smallest,
+    tolerance: @tolerance,
+    basis_limit: @basis_limit,
+    trusts_start: @trusts_start,
+  }
+}
+
+internal fn ModeRequest.check(self, start: [F64]) fails BadRequest | BadTarget {
+  @plain().check(start)
+  if not @target.is_finite() { fail BadTarget {} }
+}
+
+internal fn ModeRequest.distance(self, value: F64) -> F64 { (value - @target).abs() }

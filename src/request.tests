@@ -25,3 +25,19 @@ test "the limit leaves room to work, or covers the whole space" {
   expect Request { ..three, count: 10, basis_limit: 9 }.check(ones) fails :basis_limit_too_small(10)
   expect Request { ..three, count: 10, basis_limit: 10 }.check(ones) succeeds
 }
+
+const near_seven = ModeRequest { count: 3, target: 7.0, tolerance: 1e-9 }
+
+test "a target is finite" {
+  target = each(F64.nan(), F64.infinity(), -F64.infinity())
+  expect ModeRequest { ..near_seven, target }.check(ones) fails BadTarget {}
+  expect ModeRequest { ..near_seven, target: each(0.0, -F64.max_value()) }.check(ones) succeeds
+}
+
+test "a request for modes has the same limits as any other" {
+  expect near_seven.check([0.0; 10]) fails :start_is_zero
+  expect ModeRequest { ..near_seven, count: 11 }.check(ones) fails :count_out_of_range(10)
+  expect ModeRequest { ..near_seven, tolerance: 0.0 }.check(ones) fails :tolerance_not_positive
+  expect ModeRequest { ..near_seven, basis_limit: 4 }.check(ones) fails :basis_limit_too_small(5)
+  expect near_seven.plain().limit() == 26
+}
