@@ -1,5 +1,6 @@
 // The only place that calls the user's operator, and the only place that can make a Pair.
 
+import ./structure { BadAnswer, Calls, Function }
 import ./vectors
 
 // The operator returned NaN, an infinity or a vector longer than 1e300.
@@ -11,16 +12,14 @@ BadProduct is Shown {
   }
 }
 
-// This leaves room for the sums of products that the search forms.
-const longest_product = 1e300
-
-// An approximate eigenpair of the operator A.
+// An approximate eigenpair of the operator A, or a mode of a structure with stiffness K and mass M.
 pub type Pair {
   pub readonly value: F64,
-  // Its length is 1.
+  // Its length is 1. For a mode, it's vector * M * vector that's 1.
   pub readonly vector: List<F64>,
   // The length of A * vector - value * vector. Some true eigenvalue is at least this close to
-  // `value`.
+  // `value`. For a mode, it's the length of K * vector - value * M * vector, over that of
+  // M * vector.
   pub readonly residual: F64,
   pub readonly is_converged: Bool,
 } where value.is_finite()
@@ -29,7 +28,7 @@ pub type Pair {
 internal fn apply<E>(multiply: fn([F64], edit [F64]) fails E, vector: [F64]) -> List<F64> {
   var product = List.filled(vector.size, 0.0)
   multiply(vector, edit product)
-  if not (vectors.length(product) <= longest_product) { fail BadProduct {} }
+  if not vectors.is_workable(product) { fail BadProduct {} }
   product
 }
 
@@ -46,6 +45,27 @@ internal fn Pair.measure<E>(
   value = vectors.dot(vector, product)
   residual = residual_of(product, value, vector)
   Pair { value, vector, residual, is_converged: false }
+}
+
+// A mode, and M times its vector.
+internal data MeasuredMode { pair: Pair, mass_product: List<F64> }
+
+// Multiplies a vector of unit mass by M and by K, to find the value that suits it best and their
+// residual. The solver has no part in this.
+internal fn Pair.measure_mode<E>(
+  functions: fn(Function, [F64], edit [F64]) fails E,
+  edit calls: Calls,
+  take vector: List<F64>,
+) -> MeasuredMode {
+  weighed = structure.weigh(functions, edit calls, vector)
+  product = structure.apply(functions, edit calls, :stiffness, vector)
+  value = vectors.dot(vector, product) / weighed.mass
+  residual = residual_of(product, value, weighed.product) / vectors.length(weighed.product)
+  if not (value.is_finite() and residual.is_finite()) { fail BadAnswer { function: :stiffness } }
+  MeasuredMode {
+    pair: Pair { value, vector, residual, is_converged: false },
+    mass_product: weighed.product,
+  }
 }
 
 fn residual_of(take product: List<F64>, value: F64, vector: [F64]) -> F64 {

@@ -41,6 +41,12 @@ pub fn length(vector: [F64]) -> F64 {
   largest * total.value().sqrt()
 }
 
+// This leaves room for the sums of products that a search forms.
+const longest_answer = 1e300
+
+// Whether a search can use an answer from one of the user's functions.
+pub fn is_workable(answer: [F64]) -> Bool { length(answer) <= longest_answer }
+
 pub fn largest_magnitude(vector: [F64]) -> F64 {
   var largest = 0.0
   for x in vector { largest = max(largest, x.abs()) }
