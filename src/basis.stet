@@ -1,8 +1,11 @@
 // The perpendicular vectors that the search works in, and the operator's projection on them.
 
+part basis_with_mass
+
 import random
 import ./dense
-import ./pair { Pair }
+import ./pair { MeasuredMode, Pair }
+import ./structure { BadAnswer, Calls, Function }
 import ./vectors
 
 // With the active vectors as the columns of V, and apart from what lies along the locked ones,
@@ -175,7 +178,7 @@ const negligible = 4e-16
 // Makes a vector perpendicular to the others and of length 1, and returns the length of the part of
 // it that was perpendicular. If that's 0, the vector is of no use.
 fn orthonormalize(edit vector: [F64], pairs: [Pair], active: [List<F64>]) -> F64 {
-  others = pairs.map(found => found.vector[..]) + borrow_all(active)
+  others = vectors_of(pairs) + borrow_all(active)
   var remainder = vectors.normalize(edit vector)
   for _ in 0..max_passes {
     weights = vectors.components(vector, others)

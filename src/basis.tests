@@ -77,3 +77,94 @@ test "a fresh start leans toward neither the old one, the ones nor any stretch o
   expect vectors.dot(fresh, List.filled(size, 1.0)).abs() / F64(size).sqrt() < 0.1
   for tenth in fresh.chunks(size / 10) { expect vectors.dot(tenth, tenth).is_near(0.1, 0.03) }
 }
+
+// K is diagonal with values[i] * masses[i], and the target is 0.
+fn divide_or_weigh(values: [F64], masses: [F64], function: Function, x: [F64], edit y: [F64]) {
+  for i, mass in masses {
+    y[i] = match function {
+      :stiffness => values[i] * mass * x[i]
+      :mass => mass * x[i]
+      :solver => x[i] / (values[i] * mass)
+    }
+  }
+}
+
+fn Basis.expect_perpendicular_through(self, masses: [F64]) {
+  var held = @locked.map(finished => finished.vector) + @active
+  if @is_coupled() and @next is some(next) { held.push(next) }
+  for i, a in held {
+    var weighed = List.filled(@dimension, 0.0)
+    stretch(masses, a, edit weighed)
+    for j, b in held {
+      expect vectors.dot(weighed, b).is_near(F64(Int(i == j)), 1e-13)
+    }
+  }
+}
+
+// It locks pairs that are far from converged, which turns the other vectors a long way.
+test "any steps leave the basis perpendicular through M" (
+  steps: List<Step>,
+  items: [u8; 8],
+  room: u8,
+) {
+  values = items.map(item => F64(item % 5) - 1.5)
+  masses = items.map(item => (10.0).powi(Int(item / 5 % 7) - 3))
+  var basis = Basis.new(List.filled(8, 1.0), 2 + Int(room % 8)), calls = Calls {}
+  for step in steps {
+    before = calls.total()
+    match step {
+      :grow | :grow_fully => if not basis.is_full() {
+        next = basis.grow_with_mass(
+          (function, x, edit y) => divide_or_weigh(values, masses, function, x, edit y),
+          edit calls,
+        )
+
+        if basis.is_full() { basis.restart(basis.ritz_pairs()[1..]) }
+        basis.set_next(next)
+      }
+      :restart(kept) => basis.restart(basis.ritz_pairs().first_items(kept % 8))
+      :start_afresh => if not basis.is_full() { basis.start_from(none) }
+      :start_from_first => if basis.active.first() is some(first) { basis.start_from(first) }
+      :lock => if basis.active.first() is some(first) {
+        measured = basis.refine(
+          (function, x, edit y) => divide_or_weigh(values, masses, function, x, edit y),
+          edit calls,
+          first,
+          [],
+        ) else panic("the solver is right")
+
+        basis.lock_refined(measured.pair, measured.mass_product)
+      }
+    }
+
+    expect calls.total() - before <= most_calls
+    basis.expect_perpendicular_through(masses)
+  }
+}
+
+// With equal masses, the residual's norm is the one that the estimate uses.
+test "a refined Ritz pair's residual follows from its estimate" {
+  values = List.filled_by(30, i => F64(i * i + 1))
+  masses = List.filled(30, each(1e-200, 1.0, 1e200))
+  var basis = Basis.new(List.filled(30, each(5e-324, 1e308)), 9), calls = Calls {}
+  for _ in 0..8 {
+    next = basis.grow_with_mass(
+      (function, x, edit y) => divide_or_weigh(values, masses, function, x, edit y),
+      edit calls,
+    )
+
+    basis.set_next(next)
+  }
+
+  ritz = basis.ritz_pairs().max_by(ritz => ritz.value) else panic("it has grown")
+  measured = basis.refine(
+    (function, x, edit y) => divide_or_weigh(values, masses, function, x, edit y),
+    edit calls,
+    basis.vector_of(ritz),
+    [],
+  ) else panic("the solver is right")
+
+  expect measured.pair.value.is_near(1.0, 1e-12) and ritz.value.is_near(1.0, 1e-12)
+  expect (measured.pair.residual / ritz.estimate).is_near(1.0, 1e-3)
+  expect calls.solver == 9 and calls.stiffness == 1
+}

@@ -54,7 +54,7 @@ pub fn largest_magnitude(vector: [F64]) -> F64 {
 }
 
 // Multiplying by the reciprocal would overflow for the tiniest divisors.
-simd fn divide(edit vector: [F64], divisor: F64) {
+pub simd fn divide(edit vector: [F64], divisor: F64) {
   for edit x in vector { x /= divisor }
 }
 
