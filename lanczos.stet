@@ -1,11 +1,16 @@
 // Finds a few of the largest or smallest eigenpairs of a huge symmetric operator, by restarted
-// Lanczos iteration with locking.
+// Lanczos iteration with locking. modes.stet finds a structure's modes near a target the same way.
 
 pub module
 
+part modes
+
+import ./src/basis
+import ./src/mode_search { ModeSearch }
 import ./src/pair
 import ./src/request
 import ./src/search { Search }
+import ./src/structure
 
 pub type Request = request.Request
 pub type End = request.End

@@ -13,12 +13,12 @@ import ./request { Request }
 import ./vectors
 
 // The fewest steps between two reviews of a basis that has room. A review takes cubic time.
-const review_interval = 20
+internal const review_interval = 20
 
 // How many of the unwanted Ritz pairs each restart keeps, in turn. Keeping runners-up widens the
 // gap that sets the speed of convergence. A fixed share would discard nearly the same values every
 // time, which takes two to five times as many products when the wanted values are close together.
-const kept_tenths = [2, 7, 4, 6, 3, 5]
+internal const kept_tenths = [2, 7, 4, 6, 3, 5]
 
 pub type Search {
   pub readonly request: Request,
@@ -186,7 +186,7 @@ fn Search.schedule_review(edit self) {
 }
 
 // Values this close are tied. Without it, copies of one value could displace each other forever.
-fn tie_margin(request: Request) -> F64 { request.tolerance / 2.0 }
+internal fn tie_margin(request: Request) -> F64 { request.tolerance / 2.0 }
 
 // A locked pair that enough rival values beat, by more than the margin, has no place in the quota.
 fn Search.unlock_outranked(edit self, rivals: [F64], margin: F64) {
@@ -213,7 +213,7 @@ fn Search.unlock_outranked(edit self, rivals: [F64], margin: F64) {
 
 // The errors of locked pairs leak into the residuals of later ones, which can't correct them.
 // Locking well inside the tolerance leaves room for all of those errors together.
-fn locking_threshold(request: Request) -> F64 {
+internal fn locking_threshold(request: Request) -> F64 {
   request.tolerance / (4.0 * F64(request.count).sqrt())
 }
 

@@ -1,0 +1,86 @@
+// Finds the pairs of K * v = value * M * v whose values are nearest a target.
+
+part of lanczos
+
+pub type ModeRequest = request.ModeRequest
+pub type Function = structure.Function
+pub type Calls = structure.Calls
+pub type BadTarget = request.BadTarget
+pub type BadAnswer = structure.BadAnswer
+pub type MassNotPositiveDefinite = structure.MassNotPositiveDefinite
+
+// The least budget that always makes progress, since no step of the search takes more calls.
+pub const least_mode_budget = basis.most_calls
+
+// The modes that have been found so far, and the state for continuing.
+pub type Modes {
+  // The converged pairs, and the best approximations of the others that the budget let it measure.
+  // The lowest value comes first.
+  pub readonly pairs: List<Pair>,
+  // How many of the requested pairs haven't converged.
+  pub readonly missing: Size,
+  state: ModeSearch,
+}
+
+// Searches until it has the requested modes, or the budget is too small for another step. The
+// budget counts the calls of all three functions.
+//
+// `stiffness(x, edit y)` has to set y to K * x, for a symmetric K. `mass` has to set it to M * x,
+// for a symmetric and positive definite M. `solve` has to set it so that (K - target * M) * y = x.
+// y arrives filled with zeros, and has the size of `start`.
+pub fn find_modes<E>(
+  stiffness: fn([F64], edit [F64]) fails E,
+  mass: fn([F64], edit [F64]) fails E,
+  solve: fn([F64], edit [F64]) fails E,
+  start: [F64],
+  wanted: ModeRequest,
+  budget: Size,
+) -> Modes fails E | BadAnswer | MassNotPositiveDefinite | BadRequest | BadTarget {
+  state = ModeSearch.new(start, wanted)
+  var modes = Modes { pairs: [], missing: state.missing(), state }
+  modes.resume(stiffness, mass, solve, budget)
+  modes
+}
+
+// Goes on with the same functions, for up to `budget` more calls of them. If this fails, `pairs`
+// and `missing` stay as they were, and the next try starts at the step that failed.
+pub fn Modes.resume<E>(
+  edit self,
+  stiffness: fn([F64], edit [F64]) fails E,
+  mass: fn([F64], edit [F64]) fails E,
+  solve: fn([F64], edit [F64]) fails E,
+  budget: Size,
+) fails E | BadAnswer | MassNotPositiveDefinite {
+  @advance(
+    (function, x, edit y) => match function {
+      :stiffness => stiffness(x, edit y)
+      :mass => mass(x, edit y)
+      :solver => solve(x, edit y)
+    },
+    budget,
+  )
+}
+
+fn Modes.advance<E>(edit self, functions: fn(Function, [F64], edit [F64]) fails E, budget: Size) {
+  // Calls are kept back to measure the unfinished pairs, at the price of a step each. That's never
+  // more than half of the budget, so any budget with room for a step makes one.
+  limit = @calls().total() + budget
+  while @state.missing() > 0 {
+    kept_back = min(@state.guess_count(), budget / 2 / basis.most_calls)
+    if @steps_until(limit) <= kept_back { break }
+    @state.step(functions)
+  }
+
+  guesses = @state.measure_guesses(functions, min(@state.guess_count(), @steps_until(limit)))
+  @pairs = in_order(@state.basis.locked, guesses, :smallest)
+  @missing = @state.missing()
+}
+
+// How many more steps are sure to leave the total of calls within a limit.
+fn Modes.steps_until(self, limit: Int) -> Int { (limit - @calls().total()) / basis.most_calls }
+
+// How many times each function has been called, by `find_modes` and every `resume` since.
+pub fn Modes.calls(self) -> Calls { @state.calls }
+
+// How many vectors the basis holds now.
+pub fn Modes.basis_size(self) -> Int { @state.basis.size() }

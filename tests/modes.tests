@@ -1,0 +1,60 @@
+import lanczos { BadAnswer, BadTarget, MassNotPositiveDefinite, ModeRequest }
+import ./structures { Structure, expect_values }
+
+// K is diagonal with 4, 36, 9 and 400, times the scale.
+fn four_masses(scale: F64) -> Structure {
+  Structure.diagonal([1.0, 4.0, 9.0, 16.0], [4.0, 9.0, 1.0, 25.0].map(mass => scale * mass))
+}
+
+const near_seven = ModeRequest { count: 2, target: 7.0, tolerance: 1e-10 }
+
+test "it finds the modes on both sides of a target, with unit mass, at any scale" {
+  scale = each(1.0, 1e-12, 1e-280, 1e280)
+  problem = four_masses(scale).posed(near_seven)
+  modes = problem.find()
+  problem.expect_solved(modes)
+  expect_values(modes.pairs, [4.0, 9.0], 1e-10)
+
+  for at, vector in [[0.0, 1.0 / 3.0, 0.0, 0.0], [0.0, 0.0, 1.0, 0.0]] {
+    for i, x in modes.pairs[at].vector { expect (x.abs() * scale.sqrt()).is_near(vector[i], 1e-10) }
+  }
+}
+
+test "a target past every value gives the highest ones, lowest first" {
+  problem = four_masses(each(1.0, 1e-12)).posed(ModeRequest { ..near_seven, target: 100.0 })
+  modes = problem.find()
+  problem.expect_solved(modes)
+  expect_values(modes.pairs, [9.0, 16.0], 1e-10)
+}
+
+test "a solver that divides by zero is named" {
+  problem = four_masses(1.0).posed(ModeRequest { ..near_seven, target: 4.0 })
+  expect problem.find() fails BadAnswer { function: :solver }
+}
+
+test "a negated M is found out" {
+  expect four_masses(-1.0).posed(near_seven).find() fails MassNotPositiveDefinite {}
+}
+
+test "a bad request is refused before any call" {
+  request =
+    each(ModeRequest { ..near_seven, target: F64.nan() }, ModeRequest { ..near_seven, count: 5 })
+  _ = lanczos.find_modes(
+    (_, edit _y) => panic("K was called"),
+    (_, edit _y) => panic("M was called"),
+    (_, edit _y) => panic("the solver was called"),
+    [1.0; 4],
+    request,
+    100,
+  ) catch e {
+    expect if request.count == 5 {
+      e is lanczos.BadRequest.count_out_of_range(4)
+    } else {
+      e is BadTarget(_)
+    }
+
+    return
+  }
+
+  panic("it wasn't refused")
+}
