@@ -9,6 +9,10 @@ import ./request { ModeRequest }
 import ./search
 import ./structure { Calls, Function }
 
+// A Ritz value carries the solver's errors, so it has to be this many times nearer than a locked
+// pair to unlock it. A measured value settles the closer cases.
+const clear_lead = 1.001
+
 pub type ModeSearch {
   pub readonly request: ModeRequest,
   pub readonly basis: Basis,
@@ -19,18 +23,42 @@ pub type ModeSearch {
   review_at: Int,
   // Which of `kept_tenths` the next restart uses.
   turn: Size = 0,
+  // Whether the last pair has to come from a fresh search. Even a trusted start needs one after it
+  // has led to a pair that was then given up, since nothing else would bring that direction back.
+  is_guarded: Bool,
+  // Whether the noise depends on the structure yet.
+  is_reseeded: Bool = false,
 }
 
 pub fn ModeSearch.new(start: [F64], request: ModeRequest) -> ModeSearch {
   request.check(start)
-  ModeSearch {
+  var made = ModeSearch {
     request,
     basis: Basis.new(start, min(request.plain().limit(), start.size)),
     review_at: request.count + search.review_interval,
+    is_guarded: not request.trusts_start,
   }
+
+  if made.is_on_fresh_search() { made.start_afresh() }
+  made
 }
 
 pub fn ModeSearch.missing(self) -> Int { @request.count - @basis.locked.size }
+
+fn ModeSearch.is_on_fresh_search(self) -> Bool { @is_guarded and @missing() == 1 }
+
+fn ModeSearch.start_afresh(edit self) {
+  @basis.start_from(none)
+  @candidates = 0
+  @schedule_review()
+}
+
+// As in search.stet, the first fresh search is given up after one step, which seeds the others.
+fn ModeSearch.reseed(edit self) {
+  @basis.reseed()
+  @is_reseeded = true
+  @start_afresh()
+}
 
 // Makes up to `most_calls` calls. If one fails, the step can be tried again.
 pub fn ModeSearch.step<E>(edit self, functions: fn(Function, [F64], edit [F64]) fails E) {
@@ -39,6 +67,8 @@ pub fn ModeSearch.step<E>(edit self, functions: fn(Function, [F64], edit [F64]) 
   if @candidates > 0 {
     return @try_to_lock(@basis.refine(functions, edit @calls, @basis.active[0], []))
   }
+
+  if not @is_reseeded and @is_on_fresh_search() and not @basis.active.is_empty() { @reseed() }
 
   // This only happens when the candidates spanned all the space that's left, and one fell short.
   if @basis.is_full() { @basis.restart(@ranked()[..@basis.active.size - 1]) }
@@ -77,8 +107,11 @@ fn ModeSearch.ranked(self) -> List<Ritz> {
 // Restarts the basis if it's full, or if it has pairs to lock.
 fn ModeSearch.review(edit self) {
   ranked = @ranked()
+  @unlock_outranked(ranked.map(ritz => clear_lead / ritz.value.abs()), @request.tolerance)
+
   needed = @guess_count()
-  @candidates = ranked[..needed].find_where(ritz => not @looks_converged(ritz)) else needed
+  lockable = if @is_guarded and @missing() > 1 { min(@missing() - 1, needed) } else { needed }
+  @candidates = ranked[..lockable].find_where(ritz => not @looks_converged(ritz)) else lockable
 
   if @candidates > 0 or @basis.is_full() {
     @basis.restart(ranked[..needed + (ranked.size - needed) * search.kept_tenths[@turn] / 10])
@@ -98,6 +131,20 @@ fn ModeSearch.schedule_review(edit self) {
   @review_at = @basis.active.size * 5 / 4 + @missing() + search.review_interval
 }
 
+// A locked pair that enough rivals beat, by more than the margin, can't stay ahead of the last
+// place. The rivals are given as their distances from the target.
+fn ModeSearch.unlock_outranked(edit self, rivals: [F64], margin: F64) {
+  wanted = @request
+  while @basis.locked.find_max_by(finished => wanted.distance(finished.value)) is some(worst) {
+    decreases @basis.locked.size
+
+    bar = wanted.distance(@basis.locked[worst].value) - margin
+    if rivals.count(rival => rival < bar) < @missing() { return }
+    @basis.unlock(worst)
+    @is_guarded = true
+  }
+}
+
 fn ModeSearch.try_to_lock(edit self, take refined: MeasuredMode?) {
   require @missing() > 0
 
@@ -111,6 +158,8 @@ fn ModeSearch.try_to_lock(edit self, take refined: MeasuredMode?) {
     return
   }
 
+  @unlock_outranked([@request.distance(finished.value)], search.tie_margin(@request.plain()))
   @basis.lock_refined(finished, mass_product)
   @candidates -= 1
+  if @is_on_fresh_search() { @start_afresh() }
 }

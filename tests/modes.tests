@@ -1,10 +1,12 @@
-import lanczos { BadAnswer, BadTarget, MassNotPositiveDefinite, ModeRequest }
+import lanczos { BadAnswer, BadTarget, Function, MassNotPositiveDefinite, ModeRequest }
 import ./structures { Structure, expect_values }
 
 // K is diagonal with 4, 36, 9 and 400, times the scale.
 fn four_masses(scale: F64) -> Structure {
   Structure.diagonal([1.0, 4.0, 9.0, 16.0], [4.0, 9.0, 1.0, 25.0].map(mass => scale * mass))
 }
+
+data Unplugged {}
 
 const near_seven = ModeRequest { count: 2, target: 7.0, tolerance: 1e-10 }
 
@@ -25,6 +27,28 @@ test "a target past every value gives the highest ones, lowest first" {
   modes = problem.find()
   problem.expect_solved(modes)
   expect_values(modes.pairs, [9.0, 16.0], 1e-10)
+}
+
+test "a rod's modes near 1 are the same in the least steps, and after each function fails" {
+  set_time_limit(120s)
+  rod = Structure.rod(1000).posed(ModeRequest { count: 4, target: 1.0, tolerance: 1e-9 })
+  whole = rod.find()
+  rod.expect_solved(whole)
+  expect_values(whole.pairs, [0.98815236, 0.99512859, 1.00213414, 1.00916907], 5e-9)
+
+  var stepped = rod.find(budget: 0), failed = rod.find(budget: 40)
+  for _ in 0..whole.calls().total() { rod.resume(edit stepped, lanczos.least_mode_budget) }
+  for function in Function.all {
+    expect rod.resume_with(
+      edit failed,
+      1000,
+      function,
+      (_, edit _y) => fail Unplugged {},
+    ) fails Unplugged {}
+  }
+
+  rod.resume(edit failed, 20_000)
+  expect stepped.pairs == whole.pairs and failed.pairs == whole.pairs
 }
 
 test "a solver that divides by zero is named" {
