@@ -168,3 +168,25 @@ test "a refined Ritz pair's residual follows from its estimate" {
   expect (measured.pair.residual / ritz.estimate).is_near(1.0, 1e-3)
   expect calls.solver == 9 and calls.stiffness == 1
 }
+
+test "a mode's parts along the active vectors follow from its part along the next" {
+  values = List.filled_by(30, i => F64(i) - 10.3)
+  masses = List.filled_by(30, i => F64(1 + i % 4))
+  var basis = Basis.new(List.filled(30, 1.0), 7), calls = Calls {}
+  for _ in 0..9 {
+    next = basis.grow_with_mass(
+      (function, x, edit y) => divide_or_weigh(values, masses, function, x, edit y),
+      edit calls,
+    )
+
+    if basis.is_full() { basis.restart(basis.ritz_pairs()[..3]) }
+    basis.set_next(next)
+  }
+
+  mode = each(0, 13, 29)
+  next = basis.next else panic("it has a next vector")
+  for at, vector in basis.active {
+    ratio = basis.part_ratio(basis.ritz_pairs(), 1.0 / values[mode], at)
+    expect (ratio * next[mode].abs()).is_near(vector[mode].abs(), 1e-12)
+  }
+}

@@ -72,6 +72,16 @@ pub fn Basis.start_from(edit self, take start: List<F64>?) {
   @set_next(start)
 }
 
+// For an eigenvector of A with the given value, this is its part along one of the active vectors
+// over its part along the next vector. The equation above Basis fixes that, whether or not there is
+// such an eigenvector. `ritz_pairs` has to be all of them.
+pub fn Basis.part_ratio(self, ritz_pairs: [Ritz], value: F64, at: Size) -> F64 {
+  ritz_pairs
+    .filter(ritz => ritz.estimate > 0.0)
+    .sum(ritz => ritz.weights[at] * vectors.dot(@coupling, ritz.weights) / (value - ritz.value))
+    .abs()
+}
+
 // Applies A to a Ritz pair's vector, and measures the result. The vector itself still has traces
 // of the highest modes, which A hardly sees but which K magnifies far past any tolerance.
 //

@@ -2,6 +2,10 @@
 // for 1 / (value - target), so the wanted ones are those of the largest magnitude. It moves a few
 // calls at a time, and a step's outcome never depends on the budget, so it can stop between any
 // two.
+//
+// The wanted values lie at both ends of A's spectrum, and converging at one end says nothing about
+// the other, where a crowd of values may still hide a nearer one. So the last pair isn't locked
+// until the other side of the target has been ruled out.
 
 import ./basis { Basis, Ritz }
 import ./pair { MeasuredMode, Pair }
@@ -13,6 +17,23 @@ import ./structure { Calls, Function }
 // pair to unlock it. A measured value settles the closer cases.
 const clear_lead = 1.001
 
+// A side is ruled out once a mode there could only have stayed hidden with less than this for its
+// part of the start. A random start of n items gives each mode about 1 / sqrt(n).
+const negligible_doubt = 1e-10
+
+// Restarts can't shrink a mode's part by more than this, since rounding errors put it back.
+const greatest_doubt = 1e16
+
+type Side = below | above
+
+fn Side.sign(self) -> F64 {
+  if self == :below { -1.0 } else { 1.0 }
+}
+
+fn side_opposite(ritz: Ritz) -> Side {
+  if ritz.value < 0.0 { :above } else { :below }
+}
+
 pub type ModeSearch {
   pub readonly request: ModeRequest,
   pub readonly basis: Basis,
@@ -21,6 +42,11 @@ pub type ModeSearch {
   candidates: Size = 0,
   // The number of active vectors at which to look at the Ritz pairs, if the basis isn't full first.
   review_at: Int,
+  // How many of the active vectors have been added since the last review.
+  unreviewed: Size = 0,
+  // For each side, the largest part of the start that a mode there can have, if it's nearer than
+  // the last wanted Ritz pair and hasn't been seen.
+  doubts: [F64; 2] = [1.0, 1.0],
   // Which of `kept_tenths` the next restart uses.
   turn: Size = 0,
   // Whether the last pair has to come from a fresh search. Even a trusted start needs one after it
@@ -49,6 +75,7 @@ fn ModeSearch.is_on_fresh_search(self) -> Bool { @is_guarded and @missing() == 1
 
 fn ModeSearch.start_afresh(edit self) {
   @basis.start_from(none)
+  @doubts = [1.0, 1.0]
   @candidates = 0
   @schedule_review()
 }
@@ -73,7 +100,9 @@ pub fn ModeSearch.step<E>(edit self, functions: fn(Function, [F64], edit [F64]) 
   // This only happens when the candidates spanned all the space that's left, and one fell short.
   if @basis.is_full() { @basis.restart(@ranked()[..@basis.active.size - 1]) }
 
+  before = @basis.active.size
   next = @basis.grow_with_mass(functions, edit @calls)
+  @unreviewed += @basis.active.size - before
   if @basis.is_full() or @basis.active.size >= @review_at { @review() }
   @basis.set_next(next)
 }
@@ -106,19 +135,49 @@ fn ModeSearch.ranked(self) -> List<Ritz> {
 
 // Restarts the basis if it's full, or if it has pairs to lock.
 fn ModeSearch.review(edit self) {
-  ranked = @ranked()
+  var ranked = @ranked()
   @unlock_outranked(ranked.map(ritz => clear_lead / ritz.value.abs()), @request.tolerance)
 
   needed = @guess_count()
   lockable = if @is_guarded and @missing() > 1 { min(@missing() - 1, needed) } else { needed }
   @candidates = ranked[..lockable].find_where(ritz => not @looks_converged(ritz)) else lockable
 
+  var kept = needed + (ranked.size - needed) * search.kept_tenths[@turn] / 10
+  @narrow_doubts(ranked, ranked[needed - 1].value.abs())
+  other = side_opposite(ranked[needed - 1])
+
+  // If the two sides are tied, the doubt never shrinks, and the best pair of the other side has to
+  // converge instead. So restarts keep it.
+  if @is_in_doubt(other)
+      and ranked[needed..].find_where(ritz => ritz.value * other.sign() > 0.0) is some(at) {
+    ranked.insert(needed, ranked.remove(needed + at))
+    kept = max(kept, needed + 1)
+    if @candidates == @missing() and @looks_converged(ranked[needed]) { @doubts[Int(other)] = 0.0 }
+  }
+
+  if @candidates == @missing() and @is_in_doubt(other) { @candidates -= 1 }
   if @candidates > 0 or @basis.is_full() {
-    @basis.restart(ranked[..needed + (ranked.size - needed) * search.kept_tenths[@turn] / 10])
+    @basis.restart(ranked[..kept])
     @turn = (@turn + 1) % search.kept_tenths.size
   }
 
   @schedule_review()
+}
+
+fn ModeSearch.is_in_doubt(self, side: Side) -> Bool { @doubts[Int(side)] > negligible_doubt }
+
+// The steps since the last review have magnified any hidden mode by a known factor, and the more so
+// the nearer it is. Its part of the next vector is still at most 1, which limits its part of the
+// start.
+fn ModeSearch.narrow_doubts(edit self, ranked: [Ritz], magnitude: F64) {
+  for side in Side.all {
+    if not @is_in_doubt(side) { continue }
+    ratio = @basis.part_ratio(ranked, side.sign() * magnitude, ranked.size - @unreviewed)
+
+    // This is NaN or an infinity where a Ritz pair has that very value.
+    doubt = @doubts[Int(side)] * ratio
+    @doubts[Int(side)] = if doubt < greatest_doubt { doubt } else { greatest_doubt }
+  }
 }
 
 // Once it's refined, a Ritz pair's residual is about its estimate over its value squared.
@@ -128,6 +187,7 @@ fn ModeSearch.looks_converged(self, ritz: Ritz) -> Bool {
 }
 
 fn ModeSearch.schedule_review(edit self) {
+  @unreviewed = 0
   @review_at = @basis.active.size * 5 / 4 + @missing() + search.review_interval
 }
 

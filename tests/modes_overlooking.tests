@@ -88,3 +88,44 @@ test "a trusted start saves the fresh search" {
   trusting.expect_solved(modes)
   expect 3 * modes.calls().total() < 2 * guarded.find_from(start).calls().total()
 }
+
+// The lone value converges in a few steps, long before the edge of the crowd shows where it is.
+test "a lone value doesn't win over a nearer one that a crowd hides on the other side" {
+  set_time_limit(120s)
+  side = each(1.0, -1.0)
+  count = each(1, 2)
+  crowd = List.filled_by(300, i => -side * (1.0 + F64(i) / 150.0))
+  values = List.filled(count - 1, 0.5) + [side * 1.002] + crowd
+  request = ModeRequest {
+    count,
+    target: 0.0,
+    tolerance: 1e-6,
+    basis_limit: count + each(2, 3, 20),
+    trusts_start: each(false, true),
+  }
+
+  problem = Structure.diagonal(values, uneven_masses(values.size)).posed(request)
+  problem.expect_solved(problem.find())
+}
+
+test "a search ends when the last place is tied across the target" {
+  count = each(1, 3)
+  request = ModeRequest {
+    count,
+    target: 19.5,
+    tolerance: 1e-10,
+    basis_limit: count + each(2, 3, 20),
+    trusts_start: each(false, true),
+  }
+
+  masses = each(List.filled(40, 1.0), uneven_masses(40))
+  problem = Structure.diagonal(List.filled_by(40, i => F64(i)), masses).posed(request)
+  problem.expect_solved(problem.find(budget: 2000))
+}
+
+test "a crowd that's clearly further away doesn't have to converge" {
+  values = [1.0] + List.filled_by(2000, i => -2.0 - F64(i) / 1000.0)
+  request = ModeRequest { count: 1, target: 0.0, tolerance: 1e-9, basis_limit: each(3, 22) }
+  problem = Structure.diagonal(values, uneven_masses(values.size)).posed(request)
+  problem.expect_solved(problem.find(budget: 150))
+}
