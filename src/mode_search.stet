@@ -49,8 +49,13 @@ pub type ModeSearch {
   doubts: [F64; 2] = [1.0, 1.0],
   // Which of `kept_tenths` the next restart uses.
   turn: Size = 0,
-  // Whether the last pair has to come from a fresh search. Even a trusted start needs one after it
-  // has led to a pair that was then given up, since nothing else would bring that direction back.
+  // The residual that the first candidate had when it was last polished.
+  polished_from: F64 = F64.infinity(),
+  // How many steps had been taken by then, and by now. Calls won't do, since pauses add to those.
+  polished_at: Int = 0,
+  steps: Int = 0,
+  // Whether the last pair has to come from a fresh search. Even a trusted start needs one once some
+  // of what it led to has been given up, since nothing else would bring those directions back.
   is_guarded: Bool,
   // Whether the noise depends on the structure yet.
   is_reseeded: Bool = false,
@@ -103,6 +108,7 @@ pub fn ModeSearch.step<E>(edit self, functions: fn(Function, [F64], edit [F64]) 
   before = @basis.active.size
   next = @basis.grow_with_mass(functions, edit @calls)
   @unreviewed += @basis.active.size - before
+  @steps += 1
   if @basis.is_full() or @basis.active.size >= @review_at { @review() }
   @basis.set_next(next)
 }
@@ -213,6 +219,7 @@ fn ModeSearch.try_to_lock(edit self, take refined: MeasuredMode?) {
     return
   }
 
+  if @is_worth_polishing(measured.residual) { return @polish(measured) }
   finished = measured.converged(@request.tolerance) else {
     @candidates = 0
     return
@@ -220,6 +227,28 @@ fn ModeSearch.try_to_lock(edit self, take refined: MeasuredMode?) {
 
   @unlock_outranked([@request.distance(finished.value)], search.tie_margin(@request.plain()))
   @basis.lock_refined(finished, mass_product)
+  @polished_from = F64.infinity()
   @candidates -= 1
   if @is_on_fresh_search() { @start_afresh() }
+}
+
+// A candidate's estimate is too hopeful when the projection has errors, from many restarts or from
+// solving for a much nearer mode. Starting again from the candidate alone sheds them.
+fn ModeSearch.polish(edit self, measured: Pair) {
+  @candidates = 0
+  @polished_from = measured.residual
+  @polished_at = @steps
+  if @missing() > 1 { @is_guarded = true }
+  @basis.start_from(measured.vector)
+  @schedule_review()
+}
+
+fn ModeSearch.is_worth_polishing(self, residual: F64) -> Bool {
+  is_improving = residual < @polished_from / 2.0
+  if residual <= @request.tolerance {
+    return is_improving and search.crowds_later_pairs(@request.plain(), @basis.locked, residual)
+  }
+
+  // A polish can fail by bad luck, so it's tried again whenever the search has doubled in length.
+  is_improving or @steps / 2 >= @polished_at
 }

@@ -251,7 +251,9 @@ fn Search.polish(edit self, residual: F64) {
 
 fn Search.is_worth_polishing(self, residual: F64) -> Bool {
   is_improving = residual < @polished_from / 2.0
-  if residual <= @request.tolerance { return is_improving and @crowds_later_pairs(residual) }
+  if residual <= @request.tolerance {
+    return is_improving and crowds_later_pairs(@request, @basis.locked, residual)
+  }
 
   // A polish can fail by bad luck, so it's tried again whenever the search has doubled in length.
   is_in_reach = @request.tolerance >= 2.0 * F64.epsilon() * @magnitude
@@ -260,7 +262,8 @@ fn Search.is_worth_polishing(self, residual: F64) -> Bool {
 
 // Whether rounding has taken a candidate so far past the locking threshold that its error, with
 // those of the locked pairs, could use up most of a later pair's tolerance.
-fn Search.crowds_later_pairs(self, residual: F64) -> Bool {
-  together = vectors.length(@basis.locked.map(finished => finished.residual) + [residual])
-  @missing() > 1 and residual > locking_threshold(@request) and together > 0.7 * @request.tolerance
+internal fn crowds_later_pairs(request: Request, locked: [Pair], residual: F64) -> Bool {
+  together = vectors.length(locked.map(finished => finished.residual) + [residual])
+  has_later_pairs = locked.size + 1 < request.count
+  has_later_pairs and residual > locking_threshold(request) and together > 0.7 * request.tolerance
 }

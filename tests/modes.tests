@@ -29,6 +29,14 @@ test "a target past every value gives the highest ones, lowest first" {
   expect_values(modes.pairs, [9.0, 16.0], 1e-10)
 }
 
+test "a beam's four lowest modes take fewer than 1,000 calls" {
+  beam = Structure.beam(200).posed(ModeRequest { count: 4, target: 0.0, tolerance: 1e-3 })
+  modes = beam.find(budget: 1000)
+  beam.expect_honest(modes)
+  expect modes.missing == 0
+  expect_values(modes.pairs, [12.362, 485.519, 3806.546, 14617.273], 1e-3)
+}
+
 test "a rod's modes near 1 are the same in the least steps, and after each function fails" {
   set_time_limit(120s)
   rod = Structure.rod(1000).posed(ModeRequest { count: 4, target: 1.0, tolerance: 1e-9 })
