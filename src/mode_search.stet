@@ -9,9 +9,10 @@
 
 import ./basis { Basis, Ritz }
 import ./pair { MeasuredMode, Pair }
-import ./request { ModeRequest }
+import ./request { ModeRequest, Request }
 import ./search
 import ./structure { Calls, Function }
+import ./vectors
 
 // A Ritz value carries the solver's errors, so it has to be this many times nearer than a locked
 // pair to unlock it. A measured value settles the closer cases.
@@ -54,6 +55,11 @@ pub type ModeSearch {
   // How many steps had been taken by then, and by now. Calls won't do, since pauses add to those.
   polished_at: Int = 0,
   steps: Int = 0,
+  // The request that locking aims at. Its tolerance is tightened when locked pairs block a later
+  // one.
+  aim: Request,
+  // The greatest length of M * vector among the pairs that have been locked.
+  heaviest: F64 = 0.0,
   // Whether the last pair has to come from a fresh search. Even a trusted start needs one once some
   // of what it led to has been given up, since nothing else would bring those directions back.
   is_guarded: Bool,
@@ -67,6 +73,7 @@ pub fn ModeSearch.new(start: [F64], request: ModeRequest) -> ModeSearch {
     request,
     basis: Basis.new(start, min(request.plain().limit(), start.size)),
     review_at: request.count + search.review_interval,
+    aim: request.plain(),
     is_guarded: not request.trusts_start,
   }
 
@@ -189,7 +196,7 @@ fn ModeSearch.narrow_doubts(edit self, ranked: [Ritz], magnitude: F64) {
 // Once it's refined, a Ritz pair's residual is about its estimate over its value squared.
 fn ModeSearch.looks_converged(self, ritz: Ritz) -> Bool {
   magnitude = ritz.value.abs()
-  ritz.estimate <= magnitude * (search.locking_threshold(@request.plain()) * magnitude)
+  ritz.estimate <= magnitude * (search.locking_threshold(@aim) * magnitude)
 }
 
 fn ModeSearch.schedule_review(edit self) {
@@ -214,8 +221,16 @@ fn ModeSearch.unlock_outranked(edit self, rivals: [F64], margin: F64) {
 fn ModeSearch.try_to_lock(edit self, take refined: MeasuredMode?) {
   require @missing() > 0
 
-  MeasuredMode { pair: measured, mass_product } = take refined else {
+  MeasuredMode { pair: measured, stiffness_product, mass_product } = take refined else {
     @candidates = 0
+    return
+  }
+
+  weight = vectors.length(mass_product)
+  is_stuck = measured.residual > @request.tolerance and not @is_improving(measured.residual)
+  if is_stuck and @unlock_blockers(measured.value, stiffness_product, weight) {
+    @polish(measured)
+    @polished_from = F64.infinity()
     return
   }
 
@@ -227,6 +242,7 @@ fn ModeSearch.try_to_lock(edit self, take refined: MeasuredMode?) {
 
   @unlock_outranked([@request.distance(finished.value)], search.tie_margin(@request.plain()))
   @basis.lock_refined(finished, mass_product)
+  @heaviest = max(@heaviest, weight)
   @polished_from = F64.infinity()
   @candidates -= 1
   if @is_on_fresh_search() { @start_afresh() }
@@ -243,12 +259,42 @@ fn ModeSearch.polish(edit self, measured: Pair) {
   @schedule_review()
 }
 
+fn ModeSearch.is_improving(self, residual: F64) -> Bool { residual < @polished_from / 2.0 }
+
 fn ModeSearch.is_worth_polishing(self, residual: F64) -> Bool {
-  is_improving = residual < @polished_from / 2.0
+  is_improving = @is_improving(residual)
   if residual <= @request.tolerance {
-    return is_improving and search.crowds_later_pairs(@request.plain(), @basis.locked, residual)
+    return is_improving and search.crowds_later_pairs(@aim, @basis.locked, residual)
   }
 
   // A polish can fail by bad luck, so it's tried again whenever the search has doubled in length.
   is_improving or @steps / 2 >= @polished_at
+}
+
+// A locked pair's error leaks into a later one's residual, and is magnified by as much as its
+// M * vector is longer. No threshold can allow for a light mode that hasn't been seen yet. So this
+// unlocks the pairs that block one, to be found again more exactly, and says whether there were
+// any.
+//
+// `weight` is the length of M times the later pair's vector.
+fn ModeSearch.unlock_blockers(
+  edit self,
+  value: F64,
+  stiffness_product: [F64],
+  weight: F64,
+) -> Bool {
+  // Each time tightens the aim, so this ends when that's down to rounding.
+  if @aim.tolerance <= F64.epsilon() * @request.distance(value) { return false }
+
+  harmless = 2.0 * search.locking_threshold(@request.plain()) * (weight / @heaviest)
+  before = @basis.locked.size
+  for at in reverse 0..before {
+    if vectors.dot(@basis.locked[at].vector, stiffness_product).abs() > harmless {
+      @basis.unlock(at)
+    }
+  }
+
+  if @basis.locked.size == before { return false }
+  @aim.tolerance = min(@aim.tolerance, @request.tolerance * (weight / @heaviest)) / 10.0
+  true
 }

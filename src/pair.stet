@@ -47,8 +47,8 @@ internal fn Pair.measure<E>(
   Pair { value, vector, residual, is_converged: false }
 }
 
-// A mode, and M times its vector.
-internal data MeasuredMode { pair: Pair, mass_product: List<F64> }
+// A mode, and K and M times its vector.
+internal data MeasuredMode { pair: Pair, stiffness_product: List<F64>, mass_product: List<F64> }
 
 // Multiplies a vector of unit mass by M and by K, to find the value that suits it best and their
 // residual. The solver has no part in this.
@@ -64,6 +64,7 @@ internal fn Pair.measure_mode<E>(
   if not (value.is_finite() and residual.is_finite()) { fail BadAnswer { function: :stiffness } }
   MeasuredMode {
     pair: Pair { value, vector, residual, is_converged: false },
+    stiffness_product: product,
     mass_product: weighed.product,
   }
 }

@@ -42,3 +42,13 @@ test "a tolerance that rounding rules out leaves good approximations, and says t
   expect modes.missing == 4 and modes.pairs.all(pair => pair.residual < 1e-4)
   expect_values(modes.pairs, [12.362, 485.519, 3806.546, 14617.273], 1e-3)
 }
+
+// The heavy modes are nearest, and are locked with errors that are small only for them.
+test "heavy modes don't keep a far lighter one from the tolerance" {
+  light = each(1e-4, 1e-8)
+  count = each(3, 6)
+  masses = List.filled_by(40, i => if i == count - 1 { light } else { 1.0 })
+  request = ModeRequest { count, target: -5.0, tolerance: 1e-6, basis_limit: count + each(2, 4) }
+  problem = Structure.diagonal(List.filled_by(40, i => F64(i)), masses).posed(request)
+  problem.expect_solved(problem.find(budget: 3000))
+}
