@@ -18,7 +18,8 @@ pub fn Basis.is_full(self) -> Bool { @locked.size + @active.size >= min(@dimensi
 // Until the next vector has a part in the equation, it can be any vector that isn't zero.
 fn Basis.is_coupled(self) -> Bool { @coupling.any(weight => weight != 0.0) }
 
-// Takes one Lanczos step. If a call fails, the step can be tried again.
+// Takes one Lanczos step, or draws noise if there's no next vector. If a call fails, the step can
+// be tried again.
 //
 // It returns its work vector, for `set_next`. If the basis is full, it has to be restarted first.
 // So the least limit has room to keep a Ritz pair on each side of the target.
@@ -29,11 +30,7 @@ pub fn Basis.grow_with_mass<E>(
 ) -> List<F64>? {
   require not @is_full()
 
-  if @next is none {
-    @next = List.filled_by(@dimension, _ => 2.0 * @rng.float() - 1.0)
-  }
-
-  var newest = @next else panic("it was just drawn")
+  var newest = @next else return @draw(functions, edit calls)
   earlier = vectors_of(@locked) + borrow_all(@active)
   if not @is_coupled() and separate(functions, edit calls, edit newest, earlier) == 0.0 {
     @next = none
@@ -58,6 +55,25 @@ pub fn Basis.grow_with_mass<E>(
   @active.push(newest)
   @projection.push(row)
   if remainder > 0.0 { solution } else { none }
+}
+
+// Plain noise would leave a very light part almost none of the mass, and hide its modes. So each
+// item is scaled by the size of its row of M, which one product with other noise shows well enough.
+fn Basis.draw<E>(
+  edit self,
+  functions: fn(Function, [F64], edit [F64]) fails E,
+  edit calls: Calls,
+) -> List<F64> {
+  var rng = @rng
+  var probe = List.filled_by(@dimension, _ => rng.normal())
+  _ = vectors.normalize(edit probe)
+  var noise = structure.weigh(functions, edit calls, probe).product
+  for edit x in noise {
+    x = rng.normal() / if x == 0.0 { 1.0 } else { x.abs().sqrt() }
+  }
+
+  @rng = rng
+  noise
 }
 
 pub fn Basis.set_next(edit self, take next: List<F64>?) {

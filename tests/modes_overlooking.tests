@@ -129,3 +129,11 @@ test "a crowd that's clearly further away doesn't have to converge" {
   problem = Structure.diagonal(values, uneven_masses(values.size)).posed(request)
   problem.expect_solved(problem.find(budget: 150))
 }
+
+// Plain noise has as little of this mode as the start does, once it's weighed by M.
+test "a very light mode isn't passed over" {
+  masses = List.filled_by(40, i => if i == 1 { each(1e-8, 1e-16) } else { 1.0 })
+  request = ModeRequest { count: 2, target: -5.0, tolerance: 1e-2, basis_limit: each(4, 6) }
+  problem = Structure.diagonal(List.filled_by(40, i => F64(i)), masses).posed(request)
+  problem.expect_solved(problem.find())
+}
