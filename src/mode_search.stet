@@ -251,10 +251,15 @@ fn ModeSearch.try_to_lock(edit self, take refined: MeasuredMode?) {
 // A candidate's estimate is too hopeful when the projection has errors, from many restarts or from
 // solving for a much nearer mode. Starting again from the candidate alone sheds them.
 fn ModeSearch.polish(edit self, measured: Pair) {
+  // Those errors may also have put the wrong pair last.
+  if not @is_guarded and @request.count > 1 {
+    @is_guarded = true
+    if @is_on_fresh_search() { return @start_afresh() }
+  }
+
   @candidates = 0
   @polished_from = measured.residual
   @polished_at = @steps
-  if @missing() > 1 { @is_guarded = true }
   @basis.start_from(measured.vector)
   @schedule_review()
 }

@@ -137,3 +137,17 @@ test "a very light mode isn't passed over" {
   problem = Structure.diagonal(List.filled_by(40, i => F64(i)), masses).posed(request)
   problem.expect_solved(problem.find())
 }
+
+// Beside the nearest mode's huge Ritz value, the projection can't tell its neighbors apart.
+test "a target that's almost on a value doesn't hide which neighbor is nearer" {
+  request = ModeRequest {
+    count: 2,
+    target: 1.0 + each(1e-11, -1e-11),
+    tolerance: 1e-12,
+    basis_limit: each(4, 6),
+    trusts_start: each(false, true),
+  }
+
+  problem = Structure.diagonal(List.filled_by(23, i => F64(i)), uneven_masses(23)).posed(request)
+  problem.expect_solved(problem.find_from(random_vector(23, each(0..20))))
+}
