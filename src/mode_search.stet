@@ -152,29 +152,39 @@ fn ModeSearch.review(edit self) {
   @unlock_outranked(ranked.map(ritz => clear_lead / ritz.value.abs()), @request.tolerance)
 
   needed = @guess_count()
-  lockable = if @is_guarded and @missing() > 1 { min(@missing() - 1, needed) } else { needed }
-  @candidates = ranked[..lockable].find_where(ritz => not @looks_converged(ritz)) else lockable
+  @candidates = ranked[..needed].find_where(ritz => not @looks_converged(ritz)) else needed
+  if @is_guarded and @missing() > 1 { @candidates = min(@candidates, @missing() - 1) }
 
   var kept = needed + (ranked.size - needed) * search.kept_tenths[@turn] / 10
-  @narrow_doubts(ranked, ranked[needed - 1].value.abs())
-  other = side_opposite(ranked[needed - 1])
-
-  // If the two sides are tied, the doubt never shrinks, and the best pair of the other side has to
-  // converge instead. So restarts keep it.
-  if @is_in_doubt(other)
-      and ranked[needed..].find_where(ritz => ritz.value * other.sign() > 0.0) is some(at) {
-    ranked.insert(needed, ranked.remove(needed + at))
-    kept = max(kept, needed + 1)
-    if @candidates == @missing() and @looks_converged(ranked[needed]) { @doubts[Int(other)] = 0.0 }
-  }
-
-  if @candidates == @missing() and @is_in_doubt(other) { @candidates -= 1 }
+  if @watch_other_side(edit ranked, needed) { kept = max(kept, needed + 1) }
   if @candidates > 0 or @basis.is_full() {
     @basis.restart(ranked[..kept])
     @turn = (@turn + 1) % search.kept_tenths.size
   }
 
   @schedule_review()
+}
+
+// Holds the last pair back for as long as the side opposite it is in doubt.
+//
+// If the two sides are tied, the doubt never shrinks, and that side's best pair has to converge
+// instead. So this moves it up behind the needed ones, and says whether a restart has to keep it.
+fn ModeSearch.watch_other_side(edit self, edit ranked: List<Ritz>, needed: Size) -> Bool {
+  @narrow_doubts(ranked, ranked[needed - 1].value.abs())
+  other = side_opposite(ranked[needed - 1])
+  if not @is_in_doubt(other) { return false }
+
+  rival = ranked[needed..].find_where(ritz => ritz.value * other.sign() > 0.0)
+  if rival is some(at) { ranked.insert(needed, ranked.remove(needed + at)) }
+  if @candidates == @missing() {
+    if rival is not none and @looks_converged(ranked[needed]) {
+      @doubts[Int(other)] = 0.0
+    } else {
+      @candidates -= 1
+    }
+  }
+
+  rival is not none
 }
 
 fn ModeSearch.is_in_doubt(self, side: Side) -> Bool { @doubts[Int(side)] > negligible_doubt }
