@@ -1,9 +1,10 @@
 // Holds a search to README.md's account of memory, by running it under a limit on its heap.
 
-import lanczos { Request }
+import lanczos { ModeRequest, Request }
 import sim
 import tasks { Limits, StopReport }
 import ./model { Matrix }
+import ./structures { Structure }
 
 // Vectors this long leave the small matrices well under half of one.
 const size = 8192
@@ -42,4 +43,25 @@ test "the default basis has 2 * count + 20 vectors" {
 
   sim.allow_panics(1)
   expect solve_in_room_for(21, request, budget: 1000) fails StopReport { reason: :memory, .. }
+}
+
+// The larger limit is filled, so a second vector for each one in the basis couldn't hide.
+test "a search for modes holds only the basis, six work vectors and the pairs" {
+  set_time_limit(120s)
+  count = each(1, 4)
+  basis_limit = count + each(2, 16)
+  (budget, sets_of_pairs) = each((5000, 1), (60, 2))
+  values = [1.0, 1.0, -1.1, 1.2] + List.filled_by(size - 4, i => 3.0 + F64(i).sin())
+  request = ModeRequest { count, target: 0.0, tolerance: 1e-6, basis_limit }
+  problem = Structure.diagonal(values, List.filled_by(size, i => F64(1 + i % 3))).posed(request)
+  start = List.filled(size, 1.0)
+
+  vectors = basis_limit + 6 + sets_of_pairs * count
+  tasks.isolated(limits: Limits { memory: vectors * vector_bytes + vector_bytes / 2 }, () => {
+    var modes = problem.find_from(start, budget)
+    while modes.missing > 0 {
+      problem.resume(edit modes, budget)
+      expect modes.calls().total() < 5000
+    }
+  })
 }

@@ -69,3 +69,13 @@ test "an M of zeros isn't positive definite" {
     (_, edit _y) => {},
   ) fails MassNotPositiveDefinite {}
 }
+
+test "a solver for another target gives true modes, but not the nearest ones" {
+  structure = Structure.diagonal(List.filled_by(20, i => F64(i)), List.filled(20, 2.0))
+  problem = structure.posed(ModeRequest { count: 1, target: 3.2, tolerance: 1e-9 })
+  other = structure.factor(11.9)
+  var modes = problem.find(budget: 0)
+  problem.resume_with(edit modes, 1000, :solver, (x, edit y) => other.solve(x, edit y))
+  problem.expect_honest(modes)
+  expect modes.missing == 0 and modes.pairs[0].value.is_near(12.0, 1e-9)
+}

@@ -1,0 +1,92 @@
+// Runs the search for modes at full size, on a rod whose K has 2 on the diagonal and -1 beside it,
+// and whose M has 4/6 and 1/6.
+import lanczos { ModeRequest, Pair }
+import math { pi }
+import unix { Process }
+
+const count = 5
+
+fn multiply(diagonal: F64, beside: F64, x: [F64], edit y: [F64]) {
+  for i in 0..x.size {
+    y[i] = diagonal * x[i]
+    if i > 0 { y[i] += beside * x[i - 1] }
+    if i + 1 < x.size { y[i] += beside * x[i + 1] }
+  }
+}
+
+fn stiffness(x: [F64], edit y: [F64]) { multiply(2.0, -1.0, x, edit y) }
+fn mass(x: [F64], edit y: [F64]) { multiply(4.0 / 6.0, 1.0 / 6.0, x, edit y) }
+
+// Solves K * y = x. Elimination leaves (i + 2) / (i + 1) as the pivot of row i.
+fn solve(x: [F64], edit y: [F64]) {
+  y.copy_from(x)
+  for i in 1..x.size { y[i] += y[i - 1] * F64(i) / F64(i + 1) }
+  for i in reverse 0..x.size {
+    if i + 1 < x.size { y[i] += y[i + 1] }
+    y[i] *= F64(i + 1) / F64(i + 2)
+  }
+}
+
+fn dot(a: [F64], b: [F64]) -> F64 {
+  var total = 0.0
+  for i, x in a { total += x * b[i] }
+  total
+}
+
+// A plain sum of a million items is only good to about 1e-10.
+fn fault_in(pair: Pair, earlier: [Pair], tolerance: F64) -> Text? {
+  size = pair.vector.size
+  t = pi * F64(earlier.size + 1) / F64(size + 1)
+  expected = 12.0 * (t / 2.0).sin().powi(2) / (2.0 + t.cos())
+  if not pair.value.is_near(expected, tolerance) { return "has the value {pair.value}" }
+
+  var errors = List.filled(size, 0.0), weighed = List.filled(size, 0.0)
+  stiffness(pair.vector, edit errors)
+  mass(pair.vector, edit weighed)
+  for i, x in weighed { errors[i] -= pair.value * x }
+  residual = (dot(errors, errors) / dot(weighed, weighed)).sqrt()
+  if not (residual <= tolerance and pair.residual.is_near(residual, 1e-10 * residual)) {
+    return "gives its residual as {pair.residual}, and it's {residual}"
+  }
+
+  if not dot(pair.vector, weighed).is_near(1.0, 1e-10) { return "doesn't have unit mass" }
+  if not earlier.all(other => dot(other.vector, weighed).is_near(0.0, 1e-12)) {
+    return "isn't perpendicular to the others"
+  }
+
+  none
+}
+
+fn peak_bytes() -> Int {
+  :ok(_, _, peak) = Process.resource_usage() else panic("a process can read its own usage")
+  peak
+}
+
+fn fault_in_search(size: Size, tolerance: F64) -> Text? {
+  start = List.filled(size, 1.0)
+  began = Clock.monotonic()
+  request = ModeRequest { count, target: 0.0, tolerance }
+  modes = lanczos.find_modes(stiffness, mass, solve, start, request, budget: 1000) catch e {
+    return "{e}"
+  }
+
+  Console.print("{size} rows: {modes.calls()} in {Clock.monotonic() - began}")
+  if modes.missing > 0 { return "{modes.missing} pairs are missing" }
+  for i, pair in modes.pairs {
+    if fault_in(pair, modes.pairs[..i], tolerance) is some(fault) { return "pair {i} {fault}" }
+  }
+
+  none
+}
+
+fn main() -> u8 {
+  for (size, tolerance) in [(100_000, 1e-13), (1_000_000, 1e-14)] {
+    if fault_in_search(size, tolerance) is some(fault) {
+      Log.line("with {size} rows, {fault}")
+      return 1
+    }
+  }
+
+  Console.print("it held {peak_bytes() >> 20} MB in all")
+  0
+}
