@@ -21,6 +21,12 @@ pub type Modes {
   pub readonly missing: Size,
   state: ModeSearch,
 }
+  claim every found in @pairs {
+    if found.is_converged { found.residual <= @state.request.tolerance }
+  }
+  claim @missing == @state.request.count - @pairs.count(found => found.is_converged)
+  claim @pairs.size <= @state.request.count
+  claim is_sorted_from(:smallest, @pairs)
 
 // Searches until it has the requested modes, or the budget is too small for another step. The
 // budget counts the calls of all three functions.
@@ -36,6 +42,23 @@ pub fn find_modes<E>(
   wanted: ModeRequest,
   budget: Size,
 ) -> Modes fails E | BadAnswer | MassNotPositiveDefinite | BadRequest | BadTarget {
+  spec is_possible = can_be_met(
+    Request {
+      count: wanted.count,
+      end: :smallest,
+      tolerance: wanted.tolerance,
+      basis_limit: wanted.basis_limit,
+    },
+    start,
+  )
+
+  claim (fails BadRequest) == not is_possible
+  claim (fails BadTarget) == (is_possible and not wanted.target.is_finite())
+  claim (is_possible and wanted.target.is_finite()) or structure.apply never called
+  claim if succeeds { identical(result.state.request, wanted) }
+  claim structure.apply.calls.size <= budget
+  claim if succeeds { result.calls().has_counted_since(Calls {}) }
+
   state = ModeSearch.new(start, wanted)
   var modes = Modes { pairs: [], missing: state.missing(), state }
   modes.resume(stiffness, mass, solve, budget)
@@ -51,27 +74,38 @@ pub fn Modes.resume<E>(
   solve: fn([F64], edit [F64]) fails E,
   budget: Size,
 ) fails E | BadAnswer | MassNotPositiveDefinite {
+  claim identical(@state.request, old @state.request)
+  claim structure.apply.calls.size <= budget
+  claim @calls().has_counted_since(old @calls())
+  claim if fails { identical(@pairs, old @pairs) and @missing == old @missing }
+
   @advance(
-    (function, x, edit y) => match function {
-      :stiffness => stiffness(x, edit y)
-      :mass => mass(x, edit y)
-      :solver => solve(x, edit y)
-    },
+    (function, x, edit y) => structure.call_named(stiffness, mass, solve, function, x, edit y),
     budget,
   )
 }
 
 fn Modes.advance<E>(edit self, functions: fn(Function, [F64], edit [F64]) fails E, budget: Size) {
+  claim identical(@state.request, old @state.request)
+  claim structure.apply.calls.size <= budget
+  claim @calls().has_counted_since(old @calls())
+  claim if fails { identical(@pairs, old @pairs) and @missing == old @missing }
+
   // Calls are kept back to measure the unfinished pairs, at the price of a step each. That's never
   // more than half of the budget, so any budget with room for a step makes one.
   limit = @calls().total() + budget
   while @state.missing() > 0 {
+    invariant @calls().has_counted_since(old @calls())
+    invariant structure.apply.calls.size <= budget
+
     kept_back = min(@state.guess_count(), budget / 2 / basis.most_calls)
     if @steps_until(limit) <= kept_back { break }
     @state.step(functions)
   }
 
   guesses = @state.measure_guesses(functions, min(@state.guess_count(), @steps_until(limit)))
+  prove guesses.count(found => found.is_converged) == 0
+  prove @state.basis.locked.count(found => found.is_converged) == @state.basis.locked.size
   @pairs = in_order(@state.basis.locked, guesses, :smallest)
   @missing = @state.missing()
 }
@@ -83,4 +117,9 @@ fn Modes.steps_until(self, limit: Int) -> Int { (limit - @calls().total()) / bas
 pub fn Modes.calls(self) -> Calls { @state.calls }
 
 // How many vectors the basis holds now.
-pub fn Modes.basis_size(self) -> Int { @state.basis.size() }
+pub fn Modes.basis_size(self) -> Int {
+  claim result <= (@state.request.basis_limit else (2 * @state.request.count + 20))
+  claim result >= @state.basis.locked.size + @state.basis.active.size
+
+  @state.basis.size()
+}

@@ -1,8 +1,9 @@
 // A function that takes a closure is only proved for the closures that it's given. This module
 // gives it one that may answer anything, or fail, so that the proofs cover every operator.
 
-import ./lanczos { Request, Solution }
+import ./lanczos { Calls, Function, ModeRequest, Modes, Request, Solution }
 import ./src/pair
+import ./src/structure
 
 pub data OperatorFailed {}
 
@@ -49,4 +50,73 @@ pub fn resume_once(take solution: Solution, budget: Size) {
 
 spec fn was_answered(vector: [F64], product: [F64]) -> Bool {
   any Operator.multiply(x, y) returned _ { identical(x, vector) and identical(y, product) }
+}
+
+pub port Structure {
+  stiffness(x: [F64], edit y: [F64]) fails OperatorFailed
+  mass(x: [F64], edit y: [F64]) fails OperatorFailed
+  solve(x: [F64], edit y: [F64]) fails OperatorFailed
+}
+
+// The same for modes, with a K, an M and a solver that may each answer anything, or fail.
+pub fn find_modes_and_resume(
+  start: [F64],
+  wanted: ModeRequest,
+  budget: Size,
+  later: [Size],
+) -> Modes {
+  claim structure.apply.calls.size <= budget + later.sum()
+  claim if succeeds { result.calls().has_counted_since(Calls {}) }
+
+  var modes = lanczos.find_modes(
+    (x, edit y) => Structure.stiffness(x, edit y),
+    (x, edit y) => Structure.mass(x, edit y),
+    (x, edit y) => Structure.solve(x, edit y),
+    start,
+    wanted,
+    budget,
+  )
+
+  for done, more in later {
+    invariant modes.calls().has_counted_since(Calls {})
+    invariant structure.apply.calls.size <= budget + later[..done].sum()
+
+    modes.resume(
+      (x, edit y) => Structure.stiffness(x, edit y),
+      (x, edit y) => Structure.mass(x, edit y),
+      (x, edit y) => Structure.solve(x, edit y),
+      more,
+    ) catch _ {}
+  }
+
+  modes
+}
+
+// This shows that a call of `structure.apply` stands for one call of the function that it names.
+pub fn apply_once(function: Function, vector: [F64]) -> List<F64> {
+  claim Structure.stiffness.calls.size == Int(function == :stiffness)
+  claim Structure.mass.calls.size == Int(function == :mass)
+  claim Structure.solve.calls.size == Int(function == :solver)
+  claim if succeeds {
+    every Structure.stiffness(x, y) returned _ { identical(x, vector) and identical(y, result[..]) }
+  }
+
+  claim if succeeds {
+    every Structure.mass(x, y) returned _ { identical(x, vector) and identical(y, result[..]) }
+  }
+
+  var calls = Calls {}
+  structure.apply(
+    (named, input, edit output) => structure.call_named(
+      (x, edit y) => Structure.stiffness(x, edit y),
+      (x, edit y) => Structure.mass(x, edit y),
+      (x, edit y) => Structure.solve(x, edit y),
+      named,
+      input,
+      edit output,
+    ),
+    edit calls,
+    function,
+    vector,
+  )
 }

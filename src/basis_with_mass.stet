@@ -30,6 +30,10 @@ pub fn Basis.grow_with_mass<E>(
 ) -> List<F64>? {
   require not @is_full()
 
+  claim structure.apply.calls.size <= most_calls
+  claim calls.has_counted_since(old calls)
+  claim identical(@locked, old @locked) and @limit == old @limit
+
   var newest = @next else return @draw(functions, edit calls)
   earlier = vectors_of(@locked) + borrow_all(@active)
   if not @is_coupled() and separate(functions, edit calls, edit newest, earlier) == 0.0 {
@@ -110,6 +114,10 @@ pub fn Basis.refine<E>(
   vector: [F64],
   guesses: [Pair],
 ) -> MeasuredMode? {
+  claim structure.apply.calls.size <= most_calls
+  claim calls.has_counted_since(old calls)
+  claim if succeeds and result is some(measured) { not measured.pair.is_converged }
+
   weighed = structure.weigh(functions, edit calls, vector).product
   var solution = structure.apply(functions, edit calls, :solver, weighed)
 
@@ -152,8 +160,13 @@ fn separate<E>(
   others: [[F64]],
   least_passes: Int = 1,
 ) -> F64 {
+  claim structure.apply.calls.size <= most_mass_passes
+  claim calls.has_counted_since(old calls)
+
   var scale = 1.0
   for pass in 0..most_mass_passes {
+    invariant structure.apply.calls.size == pass and calls.has_counted_since(old calls)
+
     // At length 1, the vector's mass can't underflow and pass for 0.
     length = vectors.normalize(edit vector)
     if not (length > 0.0) { return 0.0 }

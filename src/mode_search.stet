@@ -66,6 +66,11 @@ pub type ModeSearch {
   // Whether the noise depends on the structure yet.
   is_reseeded: Bool = false,
 }
+  claim @basis.limit <= (@request.basis_limit else (2 * @request.count + 20))
+  claim @basis.locked.size <= @request.count
+  claim every finished in @basis.locked {
+    finished.is_converged and finished.residual <= @request.tolerance
+  }
 
 pub fn ModeSearch.new(start: [F64], request: ModeRequest) -> ModeSearch {
   request.check(start)
@@ -103,6 +108,10 @@ fn ModeSearch.reseed(edit self) {
 pub fn ModeSearch.step<E>(edit self, functions: fn(Function, [F64], edit [F64]) fails E) {
   require @missing() > 0
 
+  claim structure.apply.calls.size <= basis.most_calls
+  claim @calls.has_counted_since(old @calls)
+  claim identical(@request, old @request)
+
   if @candidates > 0 {
     return @try_to_lock(@basis.refine(functions, edit @calls, @basis.active[0], []))
   }
@@ -132,8 +141,20 @@ pub fn ModeSearch.measure_guesses<E>(
 ) -> List<Pair> {
   require count <= @guess_count()
 
+  claim structure.apply.calls.size <= basis.most_calls * count
+  claim @calls.has_counted_since(old @calls)
+  claim if succeeds { result.size <= count }
+  claim if succeeds {
+    every guess in result { not guess.is_converged }
+  }
+
+  claim identical(self, ModeSearch { ..old self, calls: @calls })
+
   var guesses = List<Pair>()
-  for ritz in @ranked()[..count] {
+  for done, ritz in @ranked()[..count] {
+    invariant guesses.size <= done and structure.apply.calls.size <= basis.most_calls * done
+    invariant @calls.has_counted_since(old @calls)
+
     measured = @basis.refine(functions, edit @calls, @basis.vector_of(ritz), guesses) else continue
     guesses.push(measured.pair)
   }

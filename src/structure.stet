@@ -28,8 +28,23 @@ MassNotPositiveDefinite is Shown {
   fn text(self) -> Text { "the mass matrix isn't positive definite" }
 }
 
+pub fn call_named<E>(
+  stiffness: fn([F64], edit [F64]) fails E,
+  mass: fn([F64], edit [F64]) fails E,
+  solve: fn([F64], edit [F64]) fails E,
+  function: Function,
+  x: [F64],
+  edit y: [F64],
+) {
+  match function {
+    :stiffness => stiffness(x, edit y)
+    :mass => mass(x, edit y)
+    :solver => solve(x, edit y)
+  }
+}
+
 // Makes exactly one call, and counts it even if it fails.
-internal fn apply<E>(
+pub fn apply<E>(
   functions: fn(Function, [F64], edit [F64]) fails E,
   edit calls: Calls,
   function: Function,
@@ -45,6 +60,15 @@ internal fn apply<E>(
   functions(function, vector, edit answer)
   if not vectors.is_workable(answer) { fail BadAnswer { function } }
   answer
+}
+
+// Whether each total has grown by the number of calls that its function has had.
+pub spec fn Calls.has_counted_since(self, before: Calls) -> Bool {
+  @stiffness == before.stiffness + apply(function: :stiffness).calls.size
+    and @mass == before.mass + apply(function: :mass).calls.size
+    and @solver == before.solver + apply(function: :solver).calls.size
+    and @stiffness + @mass + @solver
+      == before.stiffness + before.mass + before.solver + apply.calls.size
 }
 
 // `mass` is vector * M * vector, and `product` is M * vector.
