@@ -58,6 +58,9 @@ pub fn find_modes<E>(
   claim if succeeds { identical(result.state.request, wanted) }
   claim structure.apply.calls.size <= budget
   claim if succeeds { result.calls().has_counted_since(Calls {}) }
+  claim if succeeds {
+    every found in result.pairs { pair.was_measured_as_mode(found) }
+  }
 
   state = ModeSearch.new(start, wanted)
   var modes = Modes { pairs: [], missing: state.missing(), state }
@@ -78,6 +81,8 @@ pub fn Modes.resume<E>(
   claim structure.apply.calls.size <= budget
   claim @calls().has_counted_since(old @calls())
   claim if fails { identical(@pairs, old @pairs) and @missing == old @missing }
+  claim pair.are_measured_as_modes(@state.basis.locked, old @state.basis.locked)
+  claim if succeeds { pair.are_measured_as_modes(@pairs, old @state.basis.locked) }
 
   @advance(
     (function, x, edit y) => structure.call_named(stiffness, mass, solve, function, x, edit y),
@@ -90,6 +95,8 @@ fn Modes.advance<E>(edit self, functions: fn(Function, [F64], edit [F64]) fails 
   claim structure.apply.calls.size <= budget
   claim @calls().has_counted_since(old @calls())
   claim if fails { identical(@pairs, old @pairs) and @missing == old @missing }
+  claim pair.are_measured_as_modes(@state.basis.locked, old @state.basis.locked)
+  claim if succeeds { pair.are_measured_as_modes(@pairs, old @state.basis.locked) }
 
   // Calls are kept back to measure the unfinished pairs, at the price of a step each. That's never
   // more than half of the budget, so any budget with room for a step makes one.
@@ -97,6 +104,7 @@ fn Modes.advance<E>(edit self, functions: fn(Function, [F64], edit [F64]) fails 
   while @state.missing() > 0 {
     invariant @calls().has_counted_since(old @calls())
     invariant structure.apply.calls.size <= budget
+    invariant pair.are_measured_as_modes(@state.basis.locked, old @state.basis.locked)
 
     kept_back = min(@state.guess_count(), budget / 2 / basis.most_calls)
     if @steps_until(limit) <= kept_back { break }
@@ -123,3 +131,5 @@ pub fn Modes.basis_size(self) -> Int {
 
   @state.basis.size()
 }
+
+internal spec fn Modes.locked(self) -> [Pair] { @state.basis.locked }

@@ -67,6 +67,9 @@ pub fn find_modes_and_resume(
 ) -> Modes {
   claim structure.apply.calls.size <= budget + later.sum()
   claim if succeeds { result.calls().has_counted_since(Calls {}) }
+  claim if succeeds {
+    every found in result.pairs { pair.was_measured_as_mode(found) }
+  }
 
   var modes = lanczos.find_modes(
     (x, edit y) => Structure.stiffness(x, edit y),
@@ -80,6 +83,8 @@ pub fn find_modes_and_resume(
   for done, more in later {
     invariant modes.calls().has_counted_since(Calls {})
     invariant structure.apply.calls.size <= budget + later[..done].sum()
+    invariant every found in modes.pairs { pair.was_measured_as_mode(found) }
+    invariant every found in modes.locked() { pair.was_measured_as_mode(found) }
 
     modes.resume(
       (x, edit y) => Structure.stiffness(x, edit y),

@@ -116,7 +116,9 @@ pub fn Basis.refine<E>(
 ) -> MeasuredMode? {
   claim structure.apply.calls.size <= most_calls
   claim calls.has_counted_since(old calls)
-  claim if succeeds and result is some(measured) { not measured.pair.is_converged }
+  claim if succeeds and result is some(measured) {
+    pair.was_measured_as_mode(measured.pair) and not measured.pair.is_converged
+  }
 
   weighed = structure.weigh(functions, edit calls, vector).product
   var solution = structure.apply(functions, edit calls, :solver, weighed)

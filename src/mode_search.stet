@@ -71,6 +71,17 @@ pub type ModeSearch {
   claim every finished in @basis.locked {
     finished.is_converged and finished.residual <= @request.tolerance
   }
+  // The search only ends on a pair that beats none of the others.
+  claim if @basis.locked.size == @request.count {
+    every i in 0..@request.count - 1 {
+      not beats(@request, @basis.locked[@request.count - 1].value, @basis.locked[i].value)
+    }
+  }
+
+// Whether a value is nearer to the target than another, by more than half of the tolerance.
+spec fn beats(request: ModeRequest, value: F64, other: F64) -> Bool {
+  (value - request.target).abs() < (other - request.target).abs() - request.tolerance / 2.0
+}
 
 pub fn ModeSearch.new(start: [F64], request: ModeRequest) -> ModeSearch {
   request.check(start)
@@ -111,6 +122,7 @@ pub fn ModeSearch.step<E>(edit self, functions: fn(Function, [F64], edit [F64]) 
   claim structure.apply.calls.size <= basis.most_calls
   claim @calls.has_counted_since(old @calls)
   claim identical(@request, old @request)
+  claim pair.are_measured_as_modes(@basis.locked, old @basis.locked)
 
   if @candidates > 0 {
     return @try_to_lock(@basis.refine(functions, edit @calls, @basis.active[0], []))
@@ -145,7 +157,7 @@ pub fn ModeSearch.measure_guesses<E>(
   claim @calls.has_counted_since(old @calls)
   claim if succeeds { result.size <= count }
   claim if succeeds {
-    every guess in result { not guess.is_converged }
+    every guess in result { not guess.is_converged and pair.was_measured_as_mode(guess) }
   }
 
   claim identical(self, ModeSearch { ..old self, calls: @calls })
@@ -169,6 +181,8 @@ fn ModeSearch.ranked(self) -> List<Ritz> {
 
 // Restarts the basis if it's full, or if it has pairs to lock.
 fn ModeSearch.review(edit self) {
+  claim every finished in @basis.locked { finished.is_among(old @basis.locked) }
+
   var ranked = @ranked()
   @unlock_outranked(ranked.map(ritz => clear_lead / ritz.value.abs()), @request.tolerance)
 
@@ -238,8 +252,17 @@ fn ModeSearch.schedule_review(edit self) {
 // A locked pair that enough rivals beat, by more than the margin, can't stay ahead of the last
 // place. The rivals are given as their distances from the target.
 fn ModeSearch.unlock_outranked(edit self, rivals: [F64], margin: F64) {
+  claim identical(@request, old @request) and @basis.locked.size <= old @basis.locked.size
+  claim every finished in @basis.locked { finished.is_among(old @basis.locked) }
+  claim if @missing() == 1 {
+    every finished in @basis.locked {
+      every rival in rivals { not (rival < @request.distance(finished.value) - margin) }
+    }
+  }
+
   wanted = @request
   while @basis.locked.find_max_by(finished => wanted.distance(finished.value)) is some(worst) {
+    invariant every finished in @basis.locked { finished.is_among(old @basis.locked) }
     decreases @basis.locked.size
 
     bar = wanted.distance(@basis.locked[worst].value) - margin
@@ -251,6 +274,12 @@ fn ModeSearch.unlock_outranked(edit self, rivals: [F64], margin: F64) {
 
 fn ModeSearch.try_to_lock(edit self, take refined: MeasuredMode?) {
   require @missing() > 0
+
+  claim every found in @basis.locked {
+    found.is_among(old @basis.locked)
+      or ((old refined) is some(mode)
+        and identical(some(found), mode.pair.converged(@request.tolerance)))
+  }
 
   MeasuredMode { pair: measured, stiffness_product, mass_product } = take refined else {
     @candidates = 0
@@ -319,12 +348,16 @@ fn ModeSearch.unlock_blockers(
   stiffness_product: [F64],
   weight: F64,
 ) -> Bool {
+  claim every finished in @basis.locked { finished.is_among(old @basis.locked) }
+
   // Each time tightens the aim, so this ends when that's down to rounding.
   if @aim.tolerance <= F64.epsilon() * @request.distance(value) { return false }
 
   harmless = 2.0 * search.locking_threshold(@request.plain()) * (weight / @heaviest)
   before = @basis.locked.size
   for at in reverse 0..before {
+    invariant every finished in @basis.locked { finished.is_among(old @basis.locked) }
+
     if vectors.dot(@basis.locked[at].vector, stiffness_product).abs() > harmless {
       @basis.unlock(at)
     }

@@ -57,6 +57,11 @@ internal fn Pair.measure_mode<E>(
   edit calls: Calls,
   take vector: List<F64>,
 ) -> MeasuredMode {
+  claim structure.apply.calls.size <= 2 and calls.has_counted_since(old calls)
+  claim if succeeds {
+    was_measured_as_mode(result.pair) and not result.pair.is_converged
+  }
+
   weighed = structure.weigh(functions, edit calls, vector)
   product = structure.apply(functions, edit calls, :stiffness, vector)
   value = vectors.dot(vector, product) / weighed.mass
@@ -94,6 +99,32 @@ pub spec fn was_measured(found: Pair) -> Bool {
 // Whether each of the pairs was measured during this call, or is one of the earlier ones.
 pub spec fn are_measured(pairs: [Pair], earlier: [Pair]) -> Bool {
   every found in pairs { was_measured(found) or found.is_among(earlier) }
+}
+
+// Whether K and M have each been called on this very vector, and the residual comes from their
+// answers.
+pub spec fn was_measured_as_mode(found: Pair) -> Bool {
+  any structure.apply(_, _, first, x) returned mass_product {
+    first == :mass
+      and identical(x, found.vector)
+      and any structure.apply(_, _, second, y) returned product {
+        second == :stiffness
+          and identical(y, found.vector)
+          and found.fits_as_mode(product, mass_product)
+      }
+  }
+}
+
+pub spec fn are_measured_as_modes(pairs: [Pair], earlier: [Pair]) -> Bool {
+  every found in pairs { was_measured_as_mode(found) or found.is_among(earlier) }
+}
+
+pub spec fn Pair.fits_as_mode(self, product: [F64], mass_product: [F64]) -> Bool {
+  product.size == mass_product.size
+    and identical(
+      @residual,
+      vectors.length(errors_of(product, @value, mass_product)) / vectors.length(mass_product),
+    )
 }
 
 pub spec fn Pair.is_among(self, pairs: [Pair]) -> Bool {
