@@ -62,6 +62,10 @@ pub fn find_modes<E>(
     every found in result.pairs { pair.was_measured_as_mode(found) }
   }
 
+  claim if succeeds {
+    every found in result.state.basis.locked { pair.was_measured_as_mode(found) }
+  }
+
   state = ModeSearch.new(start, wanted)
   var modes = Modes { pairs: [], missing: state.missing(), state }
   modes.resume(stiffness, mass, solve, budget)
