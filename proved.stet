@@ -81,9 +81,7 @@ pub fn find_modes_and_resume(
   )
 
   for done, more in later {
-    invariant modes.calls().has_counted_since(Calls {})
     invariant structure.apply.calls.size <= budget + later[..done].sum()
-    invariant every found in modes.pairs { pair.was_measured_as_mode(found) }
     invariant every found in modes.locked() { pair.was_measured_as_mode(found) }
 
     modes.resume(

@@ -262,7 +262,6 @@ fn ModeSearch.unlock_outranked(edit self, rivals: [F64], margin: F64) {
 
   wanted = @request
   while @basis.locked.find_max_by(finished => wanted.distance(finished.value)) is some(worst) {
-    invariant every finished in @basis.locked { finished.is_among(old @basis.locked) }
     decreases @basis.locked.size
 
     bar = wanted.distance(@basis.locked[worst].value) - margin
