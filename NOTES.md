@@ -22,23 +22,29 @@ These hold for both searches: for the extreme pairs, and for the modes near a ta
 6. Stopping and continuing loses no work, and gives the same answer as one long run.
 
 ## Other rules that a user would notice
-- An unfinished call spends its last products on measuring approximations, but never more than half
-  of its budget. So a small budget, or a stop just after a fresh search begins, returns fewer than
-  `count` pairs. A budget of 0 or 1 returns only the converged ones.
+- An unfinished `find` or its `resume` spends its last products on measuring approximations, but
+  never more than half of its budget. So a small budget, or a stop just after a fresh search begins,
+  returns fewer than `count` pairs. A budget of 0 or 1 returns only the converged ones.
 - A pair is marked converged when it's locked, which is done from the end inward and, as far as
   rounding allows, well inside the tolerance. So an approximation can meet the tolerance and still
   count as missing.
-- `missing` can go up between calls, when a locked pair turns out not to be among the extremes.
+- A search for modes keeps back 6 calls for each approximation, but never more than half of its
+  budget. So a budget of 6 to 11 returns only the converged pairs, and one below 6 does nothing but
+  drop the approximations.
+- `missing` can go up between calls, when a locked pair turns out not to be among the extremes or
+  the nearest. A locked mode is also found again if its error keeps a later one from the tolerance.
+- A search for modes from a trusted start makes the fresh search after all if it has had to give up
+  a locked pair, or, with a count above 1, to start again from one approximation.
 - With a count of 1, the only pair is the last one, so noise is added to the start at once, unless
-  the start is trusted.
+  the start is trusted. For modes, noise takes the start's place.
 - Values that are within half of the tolerance of each other are tied, and either may be returned.
   So are two modes whose distances from the target are that close.
 - A tolerance that can't be reached isn't an error. The budget runs out, and the residuals of the
   approximations show how close it got.
 - Near the limit of rounding, the search sometimes starts again from its best approximation alone. A
   stop soon after that returns worse approximations of the other missing pairs than an earlier one.
-- The fresh search spends one product on a seed for its random vectors. So the same call gives the
-  same answer, as long as the operator does, to the last bit. A vector's sign is arbitrary, and so
-  is the choice among a repeated value's vectors.
+- The fresh search spends one product, or for modes one step, on a seed for its random vectors. So
+  the same call gives the same answer, as long as the operator does, to the last bit. A vector's
+  sign is arbitrary, and so is the choice among a repeated value's vectors.
 - A call of the operator that fails still counts in `products()`. So does a failed call of K, M or
   the solver in that function's total.

@@ -2,7 +2,8 @@
 
 Finds a few of the largest or smallest eigenvalues of a huge symmetric operator, with their vectors,
 by thick-restart Lanczos iteration. You give it a function that multiplies by the matrix, so the
-matrix itself never has to be stored.
+matrix itself never has to be stored. It also finds a structure's
+[modes near a target](#modes-near-a-target), from its stiffness, its mass and a solver.
 
 Add it to a project with `stet add PATH/TO/THIS/FOLDER local/lanczos`.
 
@@ -93,7 +94,133 @@ If unwanted values lie close to the wanted ones, leave the basis room for all of
 5 values that are 1e-4 apart takes about 45,000 products with a limit of 5, 500 with 6, and 44 with
 8. A tighter cluster that doesn't fit may never finish.
 
+## Modes near a target
+
+`find_modes` solves `K v = value M v` for the `count` values that are nearest a target, on either
+side. K is symmetric and may be singular, and M is symmetric and positive definite. You give it
+three functions: one multiplies by K, one by M, and one solves `(K - target M) y = x` for y.
+
+```stet
+import local/lanczos { ModeRequest }
+
+const size = 1000
+const target = 1.0
+
+// Sets y to A * x, for an A that has one number on its diagonal and another beside it.
+fn multiply(diagonal: F64, beside: F64, x: [F64], edit y: [F64]) {
+  for i in 0..size {
+    y[i] = diagonal * x[i]
+    if i > 0 { y[i] += beside * x[i - 1] }
+    if i + 1 < size { y[i] += beside * x[i + 1] }
+  }
+}
+
+fn stiffness(x: [F64], edit y: [F64]) { multiply(2.0, -1.0, x, edit y) }
+fn mass(x: [F64], edit y: [F64]) { multiply(4.0 / 6.0, 1.0 / 6.0, x, edit y) }
+
+// Solves (K - target * M) * y = x by elimination. A real solver would factor once, and pivot.
+fn solve(x: [F64], edit y: [F64]) {
+  beside = -1.0 - target / 6.0
+  var pivots = List.filled(size, 2.0 - target * 4.0 / 6.0)
+  y.copy_from(x)
+  for i in 1..size {
+    pivots[i] -= beside * beside / pivots[i - 1]
+    y[i] -= beside * y[i - 1] / pivots[i - 1]
+  }
+
+  for i in reverse 0..size {
+    if i + 1 < size { y[i] -= beside * y[i + 1] }
+    y[i] /= pivots[i]
+  }
+}
+
+fn main() -> u8 {
+  request = ModeRequest { count: 4, target, tolerance: 1e-9 }
+  start = List.filled(size, 1.0)
+  var modes = lanczos.find_modes(stiffness, mass, solve, start, request, budget: 100)
+  if modes.missing > 0 { modes.resume(stiffness, mass, solve, budget: 1000) }
+  if modes.missing > 0 {
+    Log.line("{modes.missing} modes are still missing after {modes.calls().total()} calls")
+    return 1
+  }
+
+  for pair in modes.pairs { Console.print(pair.value.to_fixed(8)) }
+  0
+}
+```
+This rod's modes are at 0.98815236, 0.99512859, 1.00213414 and 1.00916907.
+
+A `ModeRequest` is a `Request` with a `target` in place of `end`. The basis limit, the guard against
+repeated values and poor starts, and its limit on near ties are all as above, by distance from the
+target. Before it finishes, the search also rules out a nearer mode on the target's other side.
+
+| `Modes` | Meaning |
+|-|-|
+| `missing` | How many of the pairs haven't converged. The search is finished when it's 0. |
+| `pairs` | The converged pairs, and the approximations that the budget let it measure, lowest value first. Each vector has `v·Mv = 1`, and any two have `u·Mv = 0`, to within rounding. |
+| `resume(stiffness, mass, solve, budget)` | Goes on from where it stopped. Pass the same functions. |
+| `calls()` | How many calls each function has had in all, as `stiffness`, `mass` and `solver`, and their `total()`. |
+| `basis_size()` | How many vectors the basis holds now. |
+
+A residual is the length of `K v - value M v` over the length of `M v`, and both products come from
+your functions, on the vector that's returned. Scaling K and M alike doesn't change it.
+
+**The budget** counts the calls of all three functions together. **The least that always makes
+progress is 6,** which is `least_mode_budget`. A step usually takes one solve and two calls of M,
+and measuring a pair takes 6 calls. An unfinished call may leave up to 5 unspent, and a few more for
+any approximation that the solver leaves nothing of.
+
+| Failure | When |
+|-|-|
+| `BadRequest`, `BadTarget` | The request is one that `find` would refuse, or the target isn't finite. Nothing has been called. |
+| `BadAnswer { function }` | The `:stiffness`, `:mass` or `:solver` function returned NaN, an infinity or a vector longer than 1e300, or one that overflows when it's weighed by M. |
+| `MassNotPositiveDefinite` | The search met a vector whose `v·Mv` isn't above 0. Nothing else checks M. |
+
+Your functions' own failures are passed on. A `resume` that fails can be tried again. It repeats
+just the step that failed, and ends with the same pairs as one long run. To have that from the first
+call, give `find_modes` a budget of 0.
+
+### How small the tolerance can be
+
+Rounding the vector's items is enough to give it a residual, so keep the tolerance above about
+
+    1e-15 * (|K| + |target| * |M|) * (length of v) / (length of M v)
+
+where `|K|` is the largest sum of the magnitudes in a row of K. The last factor is 1 over the mass
+of a row that the mode moves. For the rod above, that comes to 5e-15. For a beam of length 1 in 200
+elements, `|K|` is 4e8 and a row's mass is 1/200, which gives 8e-5, though its lowest value is 12.
+Halving the elements' length multiplies that by 16. With a tolerance that's out of reach, the budget
+runs out, and the approximations' residuals show how close it got.
+
+### Where to put the target for a free structure
+
+A structure that nothing holds has modes at 0, so K is singular and there's no solver for a target
+of 0. Put the target below 0, by about a tenth of the lowest value that you expect above 0. Then
+`K - target M` is positive definite, and the nearest modes are the lowest. Count the modes at 0 in
+`count`. The exact place matters little, but a target that's lost in K's rounding leaves the solver
+singular, and one far below 0 takes more steps.
+
+### What a wrong solver can and can't do
+
+The solver only steers the search. Whatever it answers, every residual is true of your K and M, a
+pair is marked converged only if it meets the tolerance, no mode comes twice, and the budget and the
+basis limit are kept.
+
+It can keep the search from finishing, or give poor approximations, or none. **It can also finish
+with true modes that aren't the nearest,** as a solver that was made for another target may, and
+nothing will tell you. An inexact solver, such as an iterative one, limits how small the residuals
+can get.
+
+### Memory and time for modes
+
+Besides the basis and the vectors in `pairs`, it holds at most six work vectors, whatever the limit.
+The beam's four lowest modes take about 170 calls, of which 50 are solves. test/long_rod.stet finds
+5 modes of a million rows in about as many, 2.5 seconds and 225 MB. As with `find`, leave the basis
+room for any values that are about as far from the target as the wanted ones, on either side.
+
 ## What's proved
+
+Of `find`:
 
 - Every returned pair's `residual` is the length of `y - value * vector`, where `y` is what your
   function answered for that very vector, in this call or an earlier one. The routine that takes a
@@ -115,8 +242,26 @@ If unwanted values lie close to the wanted ones, leave the basis room for all of
   tolerance isn't finite and positive, or `count` or `basis_limit` is outside the range given above.
   It then hasn't called your function.
 
-proved.stet runs the package on an operator that may answer anything, or fail, so these hold
-whatever yours does. They're about calls that don't panic.
+Of `find_modes`:
+
+- Every returned pair's `residual` is the length of `k - value * m` over the length of `m`, where
+  `k` and `m` are what K and M answered for that very vector, in this call or an earlier one.
+- A pair is marked converged only if its `residual` is within the tolerance.
+- The basis never holds more vectors than the limit, counted as above.
+- `missing` is exactly `count` less the number of pairs that are marked converged, there are never
+  more than `count` pairs, and they're sorted, lowest value first.
+- Your functions together are never called more often than the budget, and `calls()` counts every
+  call of each, even one that fails. That's proved of the one helper that calls them. That nothing
+  goes around the helper is only tested.
+- A search finishes only when the pair that it found last is nearer than none of the others by more
+  than half of the tolerance. That no nearer mode is left is only tested.
+- Measuring the approximations at a pause changes nothing in the search but its counts of calls.
+- A `resume` that fails leaves `pairs` and `missing` as they were.
+- It fails with a `BadRequest` exactly when `find` would, and otherwise with `BadTarget` exactly
+  when the target isn't finite. It then hasn't called your functions.
+
+proved.stet runs the package on functions that may answer anything, or fail, so these hold whatever
+yours do. They're about calls that don't panic.
 
 ## What's only tested
 
@@ -134,9 +279,24 @@ runs the built package on a million. They check that:
 - a search holds no more memory than "Memory and time" says
 - `trusts_start` saves the fresh search
 
+For modes, they use rods, rings, beams, and diagonal structures whose masses span up to 16 orders of
+magnitude. They check that:
+
+- the search finds the nearest modes, even if one is repeated, hidden from the start, very light,
+  tied across the target, or at the edge of a crowd on the other side
+- the vectors have unit mass and are perpendicular through M, even after thousands of restarts, or
+  with a solver that answers at random
+- a budget of 6 makes progress, and no more than 5 calls are left unspent
+- pausing anywhere, or a failure at any call of any function, gives the very same pairs as one run
+- a bad answer is blamed on the right function, and a negative mass is found out
+- a search holds no more memory than "Memory and time for modes" says
+
 ## What's checked at run time
 
 Indexes and sizes are, and so is each product, for `BadProduct`, and that no returned vector is
 zero. Nothing checks that the operator is symmetric. If it isn't, the residuals are still true, but
 the search may never finish or may miss the extremes. Nor is it checked that `resume` gets the same
 operator. With another, the pairs that had converged are returned with their old residuals.
+
+The same goes for modes. Each answer is checked, for `BadAnswer`, and so is the mass of each vector
+that M is given. Nothing checks that K and M are symmetric, or that the solver suits them.
