@@ -101,6 +101,16 @@ fn Basis.expect_perpendicular_through(self, masses: [F64]) {
   }
 }
 
+fn Basis.expect_along_locked(self, take vector: List<F64>, masses: [F64]) {
+  var weighed = List.filled(@dimension, 0.0)
+  stretch(masses, vector, edit weighed)
+  for finished in @locked {
+    vectors.add_multiple(edit vector, -vectors.dot(weighed, finished.vector), finished.vector)
+  }
+
+  expect vectors.length(vector) <= 1e-12
+}
+
 // It locks pairs that are far from converged, which turns the other vectors a long way.
 test "any steps leave the basis perpendicular through M" (
   steps: List<Step>,
@@ -131,9 +141,12 @@ test "any steps leave the basis perpendicular through M" (
           edit calls,
           first,
           [],
-        ) else panic("the solver is right")
+        )
 
-        basis.lock_refined(measured.pair, measured.mass_product)
+        match measured {
+          some(mode) => basis.lock_refined(mode.pair, mode.mass_product)
+          none => basis.expect_along_locked(List.filled_by(8, i => first[i] / values[i]), masses)
+        }
       }
     }
 
