@@ -79,3 +79,34 @@ test "a solver for another target gives true modes, but not the nearest ones" {
   problem.expect_honest(modes)
   expect modes.missing == 0 and modes.pairs[0].value.is_near(12.0, 1e-9)
 }
+
+test "a K or an M that's sometimes wild may fail the search, but causes no panic" (
+  is_mass: Bool,
+  seed: u32,
+) {
+  var rng = random.new(seed)
+  size = 1 + rng.below(12)
+  count = 1 + rng.below(size)
+  request = ModeRequest {
+    count,
+    target: 0.3,
+    tolerance: 1e-9,
+    basis_limit: count + 2 + rng.below(4),
+  }
+
+  rod = Structure.rod(size).posed(request)
+  function: Function = if is_mass { :mass } else { :stiffness }
+  var modes = rod.find(budget: 0)
+  for _ in 0..20 {
+    rod.resume_with(edit modes, rng.below(60), function, (x, edit y) => {
+      rod.answer(function, x, edit y)
+      if rng.below(4) > 0 { return }
+      scale = [0.0, 5e-324, 1e-300, 1e-160, 1.0, 1e160, 1e299][rng.below(7)]
+      for edit item in y { item *= scale * F64(rng.between(-1, 3)) }
+    }) catch e {
+      expect e is BadAnswer(_) or (is_mass and e is MassNotPositiveDefinite(_))
+    }
+
+    expect modes.missing == count - modes.pairs.count(pair => pair.is_converged)
+  }
+}
