@@ -4,7 +4,8 @@
 None.
 
 ## Rules that must always hold
-These hold for both searches: for the extreme pairs, and for the modes near a target.
+These hold for both searches: for the extreme pairs, and for the modes near a target. The tolerance
+is the one that I gave last.
 1. A pair is marked converged only when its residual meets the tolerance, and every residual comes
    from multiplying the very vector that's returned. For a mode, that's by my K and my M, whatever
    my solver answers.
@@ -20,6 +21,8 @@ These hold for both searches: for the extreme pairs, and for the modes near a ta
    few tolerances of one that's returned, or within the square root of m tolerances of a cluster of
    m values.
 6. Stopping and continuing loses no work, and gives the same answer as one long run.
+7. Changing the tolerance never calls my functions.
+8. A refused tolerance, or the same one again, leaves the search exactly as it was.
 
 ## Other rules that a user would notice
 - An unfinished `find` or its `resume` spends its last products on measuring approximations, but
@@ -41,6 +44,10 @@ These hold for both searches: for the extreme pairs, and for the modes near a ta
   So are two modes whose distances from the target are that close.
 - A tolerance that can't be reached isn't an error. The budget runs out, and the residuals of the
   approximations show how close it got.
+- A looser tolerance keeps every locked pair. A tighter one keeps them up to the first that wouldn't
+  be locked now, which may be one that only just meets it. That pair and those locked after it count
+  as missing at once, and stay in `pairs` as approximations. The search goes on from their vectors.
+- A tighter tolerance also reopens a finished search whose last pair won a tie that's no longer one.
 - Near the limit of rounding, the search sometimes starts again from its best approximation alone. A
   stop soon after that returns worse approximations of the other missing pairs than an earlier one.
 - The fresh search spends one product, or for modes one step, on a seed for its random vectors. So
