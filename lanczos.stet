@@ -25,10 +25,12 @@ pub type Solution {
   pub readonly pairs: List<Pair>,
   // How many of the requested pairs haven't converged.
   pub readonly missing: Size,
+  // The request's, or the last one that `set_tolerance` accepted.
+  pub readonly tolerance: F64,
   state: Search,
 }
   claim every found in @pairs {
-    if found.is_converged { found.residual <= @state.request.tolerance }
+    if found.is_converged { found.residual <= @tolerance }
   }
   claim @missing == @state.request.count - @pairs.count(found => found.is_converged)
   claim @pairs.size <= @state.request.count
@@ -58,7 +60,13 @@ pub fn find<E>(
   }
 
   state = Search.new(start, wanted)
-  var solution = Solution { pairs: [], missing: state.missing(), state }
+  var solution = Solution {
+    pairs: [],
+    missing: state.missing(),
+    tolerance: wanted.tolerance,
+    state,
+  }
+
   solution.resume(multiply, budget)
   solution
 }
@@ -67,13 +75,17 @@ pub fn find<E>(
 // `missing` stay as they were, but the work that was done is kept for the next try.
 pub fn Solution.resume<E>(edit self, multiply: fn([F64], edit [F64]) fails E, budget: Size)
     fails E | BadProduct {
-  claim identical(@state.request, old @state.request)
+  claim identical(@tolerance, old @tolerance)
+  claim identical(@state.request, Request { ..old @state.request, tolerance: @tolerance })
   claim @products() <= old @products() + budget
   claim @products() == old @products() + pair.apply.calls.size
   claim if succeeds and @missing > 0 { @products() == old @products() + budget }
   claim if fails { identical(@pairs, old @pairs) and @missing == old @missing }
   claim pair.are_measured(@state.basis.locked, old @state.basis.locked)
   claim if succeeds { pair.are_measured(@pairs, old @state.basis.locked) }
+
+  // The search only hears of a new tolerance now, so a change that was taken back costs nothing.
+  @state.set_tolerance(@tolerance)
 
   // The last products measure the unfinished pairs. That never takes more than half of the budget,
   // so even the smallest one makes progress.
@@ -94,6 +106,18 @@ pub fn Solution.resume<E>(edit self, multiply: fn([F64], edit [F64]) fails E, bu
   prove @state.basis.locked.count(found => found.is_converged) == @state.basis.locked.size
   @pairs = in_order(@state.basis.locked, guesses, @state.request.end)
   @missing = @state.missing()
+}
+
+// Gives the search another tolerance, for `resume` to go on with. A tighter one may put converged
+// pairs back among the missing. It's refused if `find` would refuse it, and then nothing changes.
+pub fn Solution.set_tolerance(edit self, tolerance: F64) fails BadRequest {
+  request.check_tolerance(tolerance)
+  if tolerance < @tolerance {
+    pair.unmark_all_but(edit @pairs, @state.kept_at(tolerance))
+    @missing = @state.request.count - @pairs.count(found => found.is_converged)
+  }
+
+  @tolerance = tolerance
 }
 
 fn in_order(locked: [Pair], take guesses: List<Pair>, end: End) -> List<Pair> {

@@ -128,6 +128,40 @@ pub fn Basis.lock_first(edit self, take finished: Pair) {
 // Gives a locked pair's direction back to the search.
 pub fn Basis.unlock(edit self, at: Size) { _ = @locked.remove(at) }
 
+// Unlocks the pairs from `first` on, and returns one vector to start again from. They can't simply
+// rejoin the active vectors, since locking dropped their part of the equation above Basis.
+//
+// So that no work is thrown away, the vector is a blend of those pairs and the Ritz pairs. A Ritz
+// pair is scaled down until its error is no greater than theirs, or than `harmless`. The weights
+// are uneven, since equal ones could cancel a direction that two nearly tied pairs share.
+pub fn Basis.unlock_from(
+  edit self,
+  first: Size,
+  harmless: F64,
+  residual_of: pure fn(Ritz) -> F64,
+) -> List<F64> {
+  require first < @locked.size
+
+  var blend = List.filled(@dimension, 0.0), allowed = harmless
+  for unlocked in @locked.split_off(first) {
+    vectors.add_multiple(edit blend, 1.0 + @rng.float(), unlocked.vector)
+    allowed = max(allowed, unlocked.residual)
+  }
+
+  var weights = List.filled(@active.size, 0.0)
+  for ritz in @ritz_pairs() {
+    residual = residual_of(ritz)
+    scale = if residual > allowed { allowed / residual } else { 1.0 }
+    vectors.add_multiple(edit weights, scale * (1.0 + @rng.float()), ritz.weights)
+  }
+
+  vectors.add_combination(edit blend, weights, borrow_all(@active))
+
+  // Just after a polish, the next vector is the only approximation.
+  if @active.is_empty() and @next is some(next) { vectors.add_multiple(edit blend, 1.0, next) }
+  blend
+}
+
 // Makes all later noise depend on every bit of the next vector, and so on the last product.
 pub fn Basis.reseed(edit self) {
   next = @next else return

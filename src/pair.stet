@@ -90,6 +90,13 @@ internal fn Pair.converged(take self, tolerance: F64) -> Pair? {
   if @residual <= tolerance { Pair { ..self, is_converged: true } } else { none }
 }
 
+// Takes the mark of convergence from each of the pairs that isn't one of those that are kept.
+pub fn unmark_all_but(edit pairs: List<Pair>, kept: [Pair]) {
+  for edit found in pairs {
+    if not kept.has(found) { found.is_converged = false }
+  }
+}
+
 // Whether the operator has been called on this very vector, and the residual is the length of
 // that product - value * vector.
 pub spec fn was_measured(found: Pair) -> Bool {

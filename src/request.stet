@@ -71,11 +71,15 @@ internal fn Request.check(self, start: [F64]) fails BadRequest {
   if not start.all(x => x.is_finite()) { fail :start_not_finite }
   if start.all(x => x == 0.0) { fail :start_is_zero }
   if not (1 <= @count <= start.size) { fail :count_out_of_range(start.size) }
-  if not (0.0 < @tolerance < F64.infinity()) { fail :tolerance_not_positive }
+  check_tolerance(@tolerance)
 
   // Improving the last pair takes its own vector, one to mix with it and the next after that.
   least = min(@count + 2, start.size)
   if @limit() < least { fail :basis_limit_too_small(least) }
+}
+
+pub fn check_tolerance(tolerance: F64) fails BadRequest {
+  if not (0.0 < tolerance < F64.infinity()) { fail :tolerance_not_positive }
 }
 
 // The same request for the lowest pairs, which has the same limits and the same order of results.

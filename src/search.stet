@@ -117,6 +117,57 @@ pub fn Search.step<E>(edit self, multiply: fn([F64], edit [F64]) fails E) {
   if not @basis.can_grow() or @basis.active.size >= @review_at { @review() }
 }
 
+// The locked pairs that `set_tolerance` would keep. Those after one that's unlocked go with it, so
+// that the fresh search still comes last.
+pub fn Search.kept_at(self, tolerance: F64) -> [Pair] {
+  locked = @basis.locked[..]
+  if tolerance >= @request.tolerance { return locked }
+
+  wanted = Request { ..@request, tolerance }
+  kept = count_lockable(wanted, locked)
+  if kept < wanted.count { return locked[..kept] }
+
+  // The last pair rules out hidden ones only as far as it has converged, and it may now beat a pair
+  // that it was tied with.
+  last = locked[kept - 1]
+  is_settled = last.residual <= locking_threshold(wanted) and not locked.any(finished => {
+    wanted.end.extremity(last.value) > wanted.end.extremity(finished.value) + tie_margin(wanted)
+  })
+
+  if is_settled { locked } else { locked[..kept - 1] }
+}
+
+// How many of the pairs, from the first, meet the tolerance and leave later ones room to meet it.
+internal fn count_lockable(request: Request, pairs: [Pair]) -> Size {
+  for at, found in pairs {
+    if not (found.residual <= request.tolerance) { return at }
+    if crowds_later_pairs(request, pairs[..at], found.residual) { return at }
+  }
+
+  pairs.size
+}
+
+// A looser tolerance undoes nothing, and the next review acts on it.
+pub fn Search.set_tolerance(edit self, tolerance: F64) {
+  if tolerance < @request.tolerance { @tighten(tolerance) }
+  @request.tolerance = tolerance
+}
+
+// Takes back what a tighter tolerance wouldn't have let the search do.
+fn Search.tighten(edit self, tolerance: F64) {
+  kept = @kept_at(tolerance).size
+  threshold = locking_threshold(Request { ..@request, tolerance })
+  if kept < @basis.locked.size {
+    blend = @basis.unlock_from(kept, threshold, ritz => ritz.estimate)
+    @basis.start_from(@basis.straighten(blend, []))
+    @candidates = 0
+    @polished_from = F64.infinity()
+    @schedule_review()
+  } else if @ranked()[..@candidates].find_where(ritz => ritz.estimate > threshold) is some(at) {
+    @candidates = at
+  }
+}
+
 // How many of the missing pairs have an approximation.
 pub fn Search.guess_count(self) -> Int { min(@missing(), @basis.active.size) }
 

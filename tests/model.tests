@@ -10,12 +10,16 @@ pub data Matrix { form: Form, spectrum: List<F64> }
 pub type Form =
   | rows(List<List<F64>>)
   | diagonal
+  | chain                 // It has 2 on the diagonal, and -1 beside it.
   | reflected(List<F64>)  // The diagonal, seen in a mirror that has this normal.
 
 pub fn Matrix.multiply(self, x: [F64], edit y: [F64]) {
   match @form {
     :rows(rows) => for i, row in rows { y[i] = dot(row, x) }
     :diagonal => for i, value in @spectrum { y[i] = value * x[i] }
+    :chain => for i, item in x {
+      y[i] = 2.0 * item - (x.get(i - 1) else 0.0) - (x.get(i + 1) else 0.0)
+    }
     :reflected(normal) => {
       y.copy_from(x)
       reflect(edit y, normal)
@@ -52,8 +56,17 @@ pub fn Matrix.with_spectrum(spectrum: [F64], seed: u32) -> Matrix {
 pub fn Matrix.chain(size: Size) -> Matrix {
   Matrix {
     form: :rows(square(size, (i, j) => if i == j { 2.0 } else { -F64(Int((i - j).abs() == 1)) })),
-    spectrum: List.filled_by(size, k => 2.0 - 2.0 * (pi * F64(k + 1) / F64(size + 1)).cos()),
+    spectrum: chain_spectrum(size),
   }
+}
+
+// The same, with no rows to store.
+pub fn Matrix.long_chain(size: Size) -> Matrix {
+  Matrix { form: :chain, spectrum: chain_spectrum(size) }
+}
+
+fn chain_spectrum(size: Size) -> List<F64> {
+  List.filled_by(size, k => 2.0 - 2.0 * (pi * F64(k + 1) / F64(size + 1)).cos())
 }
 
 // The Laplacian of a graph that's made of separate rings. It has a 0 for each ring, and nearly all
@@ -153,4 +166,8 @@ pub fn Matrix.expect_solved(self, request: Request, solution: Solution) {
 
 pub fn Matrix.find(self, start: [F64], request: Request, budget: Size = 20_000) -> Solution {
   lanczos.find((x, edit y) => @multiply(x, edit y), start, request, budget)
+}
+
+pub fn Matrix.resume(self, edit solution: Solution, budget: Size = 20_000) {
+  solution.resume((x, edit y) => @multiply(x, edit y), budget)
 }
