@@ -19,10 +19,12 @@ pub type Modes {
   pub readonly pairs: List<Pair>,
   // How many of the requested pairs haven't converged.
   pub readonly missing: Size,
+  // The request's, or the last one that `set_tolerance` accepted.
+  pub readonly tolerance: F64,
   state: ModeSearch,
 }
   claim every found in @pairs {
-    if found.is_converged { found.residual <= @state.request.tolerance }
+    if found.is_converged { found.residual <= @tolerance }
   }
   claim @missing == @state.request.count - @pairs.count(found => found.is_converged)
   claim @pairs.size <= @state.request.count
@@ -67,7 +69,7 @@ pub fn find_modes<E>(
   }
 
   state = ModeSearch.new(start, wanted)
-  var modes = Modes { pairs: [], missing: state.missing(), state }
+  var modes = Modes { pairs: [], missing: state.missing(), tolerance: wanted.tolerance, state }
   modes.resume(stiffness, mass, solve, budget)
   modes
 }
@@ -81,7 +83,8 @@ pub fn Modes.resume<E>(
   solve: fn([F64], edit [F64]) fails E,
   budget: Size,
 ) fails E | BadAnswer | MassNotPositiveDefinite {
-  claim identical(@state.request, old @state.request)
+  claim identical(@tolerance, old @tolerance)
+  claim identical(@state.request, ModeRequest { ..old @state.request, tolerance: @tolerance })
   claim structure.apply.calls.size <= budget
   claim @calls().has_counted_since(old @calls())
   claim if fails { identical(@pairs, old @pairs) and @missing == old @missing }
@@ -95,12 +98,15 @@ pub fn Modes.resume<E>(
 }
 
 fn Modes.advance<E>(edit self, functions: fn(Function, [F64], edit [F64]) fails E, budget: Size) {
-  claim identical(@state.request, old @state.request)
+  claim identical(@tolerance, old @tolerance)
+  claim identical(@state.request, ModeRequest { ..old @state.request, tolerance: @tolerance })
   claim structure.apply.calls.size <= budget
   claim @calls().has_counted_since(old @calls())
   claim if fails { identical(@pairs, old @pairs) and @missing == old @missing }
   claim pair.are_measured_as_modes(@state.basis.locked, old @state.basis.locked)
   claim if succeeds { pair.are_measured_as_modes(@pairs, old @state.basis.locked) }
+
+  @state.set_tolerance(@tolerance)
 
   // Calls are kept back to measure the unfinished pairs, at the price of a step each. That's never
   // more than half of the budget, so any budget with room for a step makes one.
@@ -120,6 +126,17 @@ fn Modes.advance<E>(edit self, functions: fn(Function, [F64], edit [F64]) fails 
   prove @state.basis.locked.count(found => found.is_converged) == @state.basis.locked.size
   @pairs = in_order(@state.basis.locked, guesses, :smallest)
   @missing = @state.missing()
+}
+
+// Gives the search another tolerance, just as `Solution.set_tolerance` does.
+pub fn Modes.set_tolerance(edit self, tolerance: F64) fails BadRequest {
+  request.check_tolerance(tolerance)
+  if tolerance < @tolerance {
+    pair.unmark_all_but(edit @pairs, @state.kept_at(tolerance))
+    @missing = @state.request.count - @pairs.count(found => found.is_converged)
+  }
+
+  @tolerance = tolerance
 }
 
 // How many more steps are sure to leave the total of calls within a limit.

@@ -48,6 +48,8 @@ pub type ModeSearch {
   // For each side, the largest part of the start that a mode there can have, if it's nearer than
   // the last wanted Ritz pair and hasn't been seen.
   doubts: [F64; 2] = [1.0, 1.0],
+  // If a side was ruled out because its best pair looked converged, that pair's likely residual.
+  rival_residual: F64 = 0.0,
   // Which of `kept_tenths` the next restart uses.
   turn: Size = 0,
   // The residual that the first candidate had when it was last polished.
@@ -104,6 +106,7 @@ fn ModeSearch.is_on_fresh_search(self) -> Bool { @is_guarded and @missing() == 1
 fn ModeSearch.start_afresh(edit self) {
   @basis.start_from(none)
   @doubts = [1.0, 1.0]
+  @rival_residual = 0.0
   @candidates = 0
   @schedule_review()
 }
@@ -139,6 +142,61 @@ pub fn ModeSearch.step<E>(edit self, functions: fn(Function, [F64], edit [F64]) 
   @steps += 1
   if @basis.is_full() or @basis.active.size >= @review_at { @review() }
   @basis.set_next(next)
+}
+
+// The locked pairs that `set_tolerance` would keep, as in search.stet.
+pub fn ModeSearch.kept_at(self, tolerance: F64) -> [Pair] {
+  locked = @basis.locked[..]
+  if tolerance >= @request.tolerance { return locked }
+
+  wanted = ModeRequest { ..@request, tolerance }.plain()
+  kept = search.count_lockable(wanted, locked)
+  if kept < wanted.count { return locked[..kept] }
+
+  last = locked[kept - 1]
+  is_settled = max(last.residual, @rival_residual) <= search.locking_threshold(wanted)
+    and not locked.any(finished => {
+      @request.distance(last.value) < @request.distance(finished.value) - search.tie_margin(wanted)
+    })
+
+  if is_settled { locked } else { locked[..kept - 1] }
+}
+
+// A looser tolerance undoes nothing, and the next review acts on it.
+pub fn ModeSearch.set_tolerance(edit self, tolerance: F64) {
+  if tolerance < @request.tolerance {
+    @tighten(tolerance)
+  } else if tolerance > @request.tolerance {
+    @aim.tolerance = tolerance
+  }
+
+  @request.tolerance = tolerance
+}
+
+// Takes back what a tighter tolerance wouldn't have let the search do.
+fn ModeSearch.tighten(edit self, tolerance: F64) {
+  kept = @kept_at(tolerance).size
+  threshold = search.locking_threshold(Request { ..@aim, tolerance })
+  @aim.tolerance = min(@aim.tolerance, tolerance)
+  if @rival_residual > threshold {
+    @doubts = [greatest_doubt, greatest_doubt]
+    @rival_residual = 0.0
+    @candidates = 0
+  }
+
+  if kept < @basis.locked.size {
+    @basis.start_from(@basis.unlock_from(kept, threshold, likely_residual))
+    @candidates = 0
+    @polished_from = F64.infinity()
+    @schedule_review()
+
+    // The blend may have next to nothing of a mode that's still hidden.
+    for side in Side.all {
+      if @is_in_doubt(side) { @doubts[Int(side)] = greatest_doubt }
+    }
+  } else if @ranked()[..@candidates].find_where(ritz => not @looks_converged(ritz)) is some(at) {
+    @candidates = at
+  }
 }
 
 // How many of the missing pairs have an approximation.
@@ -214,6 +272,7 @@ fn ModeSearch.watch_other_side(edit self, edit ranked: List<Ritz>, needed: Size)
   if @candidates == @missing() {
     if rival is not none and @looks_converged(ranked[needed]) {
       @doubts[Int(other)] = 0.0
+      @rival_residual = max(@rival_residual, likely_residual(ranked[needed]))
     } else {
       @candidates -= 1
     }
@@ -243,6 +302,8 @@ fn ModeSearch.looks_converged(self, ritz: Ritz) -> Bool {
   magnitude = ritz.value.abs()
   ritz.estimate <= magnitude * (search.locking_threshold(@aim) * magnitude)
 }
+
+fn likely_residual(ritz: Ritz) -> F64 { ritz.estimate / ritz.value.abs() / ritz.value.abs() }
 
 fn ModeSearch.schedule_review(edit self) {
   @unreviewed = 0
