@@ -131,12 +131,13 @@ pub fn Basis.unlock(edit self, at: Size) { _ = @locked.remove(at) }
 // Unlocks the pairs from `first` on, and returns one vector to start again from. They can't simply
 // rejoin the active vectors, since locking dropped their part of the equation above Basis.
 //
-// So that no work is thrown away, the vector is a blend of those pairs and the Ritz pairs. A Ritz
-// pair is scaled down until its error is no greater than theirs, or than `harmless`. The weights
-// are uneven, since equal ones could cancel a direction that two nearly tied pairs share.
+// So that no work is thrown away, the vector is a blend of those pairs and the guesses. A guess is
+// scaled down until its error is no greater than theirs, or than `harmless`. The weights are
+// uneven, since equal ones could cancel a direction that two nearly tied pairs share.
 pub fn Basis.unlock_from(
   edit self,
   first: Size,
+  guesses: [Ritz],
   harmless: F64,
   residual_of: pure fn(Ritz) -> F64,
 ) -> List<F64> {
@@ -149,7 +150,7 @@ pub fn Basis.unlock_from(
   }
 
   var weights = List.filled(@active.size, 0.0)
-  for ritz in @ritz_pairs() {
+  for ritz in guesses {
     residual = residual_of(ritz)
     scale = if residual > allowed { allowed / residual } else { 1.0 }
     vectors.add_multiple(edit weights, scale * (1.0 + @rng.float()), ritz.weights)

@@ -178,14 +178,16 @@ fn ModeSearch.tighten(edit self, tolerance: F64) {
   kept = @kept_at(tolerance).size
   threshold = search.locking_threshold(Request { ..@aim, tolerance })
   @aim.tolerance = min(@aim.tolerance, tolerance)
-  if @rival_residual > threshold {
+  has_loose_rival = @rival_residual > threshold
+  if has_loose_rival {
     @doubts = [greatest_doubt, greatest_doubt]
     @rival_residual = 0.0
     @candidates = 0
   }
 
   if kept < @basis.locked.size {
-    @basis.start_from(@basis.unlock_from(kept, threshold, likely_residual))
+    guesses = if @missing() > 0 or has_loose_rival { @contenders() } else { List<Ritz>() }
+    @basis.start_from(@basis.unlock_from(kept, guesses, threshold, likely_residual))
     @candidates = 0
     @polished_from = F64.infinity()
     @schedule_review()
@@ -235,6 +237,18 @@ pub fn ModeSearch.measure_guesses<E>(
 // The Ritz pairs, nearest to the target first.
 fn ModeSearch.ranked(self) -> List<Ritz> {
   @basis.ritz_pairs().sorted_by(ritz => -ritz.value.abs())
+}
+
+// The Ritz pairs for the missing places, and the best one on each side of the target.
+fn ModeSearch.contenders(self) -> List<Ritz> {
+  ranked = @ranked()
+  var chosen = copy ranked[..@guess_count()]
+  for side in Side.all {
+    best = ranked.find_where(ritz => ritz.value * side.sign() > 0.0) else continue
+    if best >= @guess_count() { chosen.push(ranked[best]) }
+  }
+
+  chosen
 }
 
 // Restarts the basis if it's full, or if it has pairs to lock.

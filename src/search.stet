@@ -38,6 +38,9 @@ pub type Search {
   magnitude: F64 = 0.0,
   // Whether the noise depends on the operator yet.
   is_reseeded: Bool = false,
+  // How extreme the missing pairs are known to be, from approximations that a polish threw away.
+  vouched_for: F64 = -F64.infinity(),
+  has_changed_tolerance: Bool = false,
 }
   claim @basis.limit <= (@request.basis_limit else (2 * @request.count + 20))
   claim @basis.locked.size <= @request.count
@@ -149,6 +152,7 @@ internal fn count_lockable(request: Request, pairs: [Pair]) -> Size {
 
 // A looser tolerance undoes nothing, and the next review acts on it.
 pub fn Search.set_tolerance(edit self, tolerance: F64) {
+  if tolerance != @request.tolerance { @has_changed_tolerance = true }
   if tolerance < @request.tolerance { @tighten(tolerance) }
   @request.tolerance = tolerance
 }
@@ -158,7 +162,7 @@ fn Search.tighten(edit self, tolerance: F64) {
   kept = @kept_at(tolerance).size
   threshold = locking_threshold(Request { ..@request, tolerance })
   if kept < @basis.locked.size {
-    blend = @basis.unlock_from(kept, threshold, ritz => ritz.estimate)
+    blend = @basis.unlock_from(kept, @ranked()[..@guess_count()], threshold, ritz => ritz.estimate)
     @basis.start_from(@basis.straighten(blend, []))
     @candidates = 0
     @polished_from = F64.infinity()
@@ -210,12 +214,10 @@ fn Search.review(edit self) {
   ranked = @ranked()
 
   // Each Ritz value vouches for a true one that's at least as extreme, even before it converges.
-  // But it carries the projection's rounding errors, which mustn't pass for a better value. Every
-  // step may add to them.
+  // But it carries the projection's rounding errors, which mustn't pass for a better value.
   values = ranked.map(ritz => ritz.value)
   @magnitude = max(@magnitude, vectors.largest_magnitude(values))
-  rounding = 100.0 * F64.epsilon() * F64(@products) * @magnitude
-  @unlock_outranked(values, max(tie_margin(@request), rounding))
+  @unlock_outranked(values, max(tie_margin(@request), @rounding()))
 
   lockable = min(max(@quota() - @basis.locked.size, 1), ranked.size)
 
@@ -231,6 +233,9 @@ fn Search.review(edit self) {
 
   @schedule_review()
 }
+
+// How far off rounding may have put a Ritz value. Every step may add to that.
+fn Search.rounding(self) -> F64 { 100.0 * F64.epsilon() * F64(@products) * @magnitude }
 
 fn Search.schedule_review(edit self) {
   @review_at = @basis.active.size * 5 / 4 + @missing() + review_interval
@@ -282,6 +287,11 @@ fn Search.try_to_lock(edit self, take measured: Pair) {
     return
   }
 
+  if @has_lost_better_than(finished.value) {
+    @vouched_for = -F64.infinity()
+    return @start_afresh()
+  }
+
   // A measured value is free of the projection's errors, so it settles what a review couldn't.
   @unlock_outranked([finished.value], tie_margin(@request))
   @basis.lock_first(finished)
@@ -290,9 +300,22 @@ fn Search.try_to_lock(edit self, take measured: Pair) {
   if @is_on_last_pair() { @start_afresh() }
 }
 
+// A tolerance that was out of reach leads to polishes, which leave only rounding errors of the rest
+// of the start. Those may have none of a wanted vector, and with a trusted start no fresh search
+// would bring it back.
+fn Search.has_lost_better_than(self, value: F64) -> Bool {
+  @has_changed_tolerance
+    and @request.trusts_start
+    and @request.end.extremity(value) + @request.tolerance + @rounding() < @vouched_for
+}
+
 // A candidate's estimate is too hopeful when rounding errors have built up over many restarts.
 // Starting again from it alone sheds them in a few steps, but throws away the other approximations.
 fn Search.polish(edit self, residual: F64) {
+  if @ranked().get(@missing() - 1) is some(last) {
+    @vouched_for = max(@vouched_for, @request.end.extremity(last.value))
+  }
+
   @candidates = 0
   @polished_from = residual
   @polished_at = @products

@@ -1,6 +1,6 @@
 // Runs the search for modes at full size, on a rod whose K has 2 on the diagonal and -1 beside it,
 // and whose M has 4/6 and 1/6.
-import lanczos { ModeRequest, Pair }
+import lanczos { ModeRequest, Modes, Pair }
 import math { pi }
 import unix { Process }
 
@@ -66,11 +66,24 @@ fn fault_in_search(size: Size, tolerance: F64) -> Text? {
   start = List.filled(size, 1.0)
   began = Clock.monotonic()
   request = ModeRequest { count, target: 0.0, tolerance }
-  modes = lanczos.find_modes(stiffness, mass, solve, start, request, budget: 1000) catch e {
+  var modes = lanczos.find_modes(stiffness, mass, solve, start, request, budget: 1000) catch e {
     return "{e}"
   }
 
   Console.print("{size} rows: {modes.calls()} in {Clock.monotonic() - began}")
+  if fault_in_modes(modes, tolerance) is some(fault) { return fault }
+
+  // A tolerance that's out of reach unlocks every mode.
+  for later in [1e-30, tolerance] {
+    modes.set_tolerance(later) catch e { return "{e}" }
+    modes.resume(stiffness, mass, solve, budget: 200) catch e { return "{e}" }
+  }
+
+  Console.print("after two changes of tolerance: {modes.calls()} in {Clock.monotonic() - began}")
+  fault_in_modes(modes, tolerance)
+}
+
+fn fault_in_modes(modes: Modes, tolerance: F64) -> Text? {
   if modes.missing > 0 { return "{modes.missing} pairs are missing" }
   for i, pair in modes.pairs {
     if fault_in(pair, modes.pairs[..i], tolerance) is some(fault) { return "pair {i} {fault}" }

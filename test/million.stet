@@ -1,12 +1,11 @@
 // Runs the package at full size, on the Laplacian of a hypercube with 2^20 corners. Its eigenvalue
 // 2k comes (20 choose k) times, and the start is an eigenvector, so each copy has to be hunted
 // down.
-import lanczos { Pair, Request }
+import lanczos { Pair, Request, Solution }
 import unix { Process }
 
 const dimensions = 20
 const basis_limit = 16
-const tolerance = 1e-9
 
 fn laplacian(x: [F64], edit y: [F64]) {
   for corner in 0..x.size {
@@ -29,7 +28,7 @@ fn residual_of(vector: [F64], value: F64) -> F64 {
 }
 
 // A plain sum of a million items is only good to about 1e-10.
-fn fault_in(pair: Pair, expected: F64, earlier: [Pair]) -> Text? {
+fn fault_in(pair: Pair, expected: F64, earlier: [Pair], tolerance: F64) -> Text? {
   if not pair.value.is_near(expected, tolerance) { return "has the value {pair.value}" }
   if not (residual_of(pair.vector, expected) <= tolerance) { return "has the wrong vector" }
 
@@ -53,10 +52,10 @@ fn peak_bytes() -> Int {
 
 fn main() -> u8 {
   start = List.filled(1 << dimensions, 1.0)
-  request = Request { count: 4, end: :smallest, tolerance, basis_limit }
+  request = Request { count: 4, end: :smallest, tolerance: 1e-9, basis_limit }
   peak_before = peak_bytes()
   began = Clock.monotonic()
-  solution = lanczos.find(laplacian, start, request, budget: 1000)
+  var solution = lanczos.find(laplacian, start, request, budget: 1000)
   Console.print("{solution.products()} products in {Clock.monotonic() - began}")
   if solution.missing > 0 {
     Log.line("{solution.missing} pairs are missing")
@@ -71,12 +70,23 @@ fn main() -> u8 {
     return 1
   }
 
+  if not has_right_pairs(solution) { return 1 }
+
+  solution.set_tolerance(1e-13)
+  Console.print("a tighter tolerance leaves {solution.missing} pairs missing")
+  solution.resume(laplacian, budget: 1000)
+  Console.print("{solution.products()} products in {Clock.monotonic() - began}")
+  if solution.missing == 0 and has_right_pairs(solution) { 0 } else { 1 }
+}
+
+fn has_right_pairs(solution: Solution) -> Bool {
   for i, expected in [0.0, 2.0, 2.0, 2.0] {
-    if fault_in(solution.pairs[i], expected, solution.pairs[..i]) is some(fault) {
+    if fault_in(solution.pairs[i], expected, solution.pairs[..i], solution.tolerance)
+        is some(fault) {
       Log.line("pair {i} {fault}")
-      return 1
+      return false
     }
   }
 
-  0
+  true
 }

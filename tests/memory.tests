@@ -36,6 +36,24 @@ test "pausing adds only a second set of pairs, however often it's done" {
   solve_in_room_for(basis_limit + 1 + 2 * count, request, budget: each(3, 10))
 }
 
+test "a tighter tolerance needs no more room than a pause" {
+  set_time_limit(120s)
+  matrix = Matrix.diagonal([1.0, 1.0, 0.9, 0.8] + List.filled_by(size - 4, i => F64(i).sin() / 2.0))
+  start = List.filled(size, 1.0)
+  request = Request { count: 4, end: :largest, tolerance: 1e-4, basis_limit: 8 }
+  budget = each(25, 1000)
+  tasks.isolated(
+    limits: Limits { memory: (8 + 1 + 2 * 4) * vector_bytes + vector_bytes / 2 },
+    () => {
+      var solution = matrix.find(start, request, budget)
+      expect solution.missing < 4
+      solution.set_tolerance(1e-10)
+      matrix.resume(edit solution)
+      expect solution.missing == 0
+    },
+  )
+}
+
 // This also shows that the limit on the heap is enforced.
 test "the default basis has 2 * count + 20 vectors" {
   request = Request { count: 1, end: :largest, tolerance: 1e-9 }

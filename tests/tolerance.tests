@@ -112,6 +112,73 @@ test "a tighter tolerance breaks a tie, even between pairs that meet it" {
   matrix.expect_solved(request, solution)
 }
 
+// Later pairs can't correct a locked one's error, so one that only just meets it could block them.
+test "a tolerance that's exactly a converged pair's residual is reached" {
+  set_time_limit(120s)
+  matrix = Matrix.long_chain(100)
+  loose = Request { ..lowest, count: 6, tolerance: 1e-4, trusts_start: each(false, true) }
+  var paused = matrix.find(random_vector(100, each(0..4)), loose, budget: 0)
+  while paused.missing > 0 {
+    matrix.resume(edit paused, 12)
+    worst =
+      paused.pairs.filter(pair => pair.is_converged).max_by(pair => pair.residual) else continue
+    var solution = copy paused
+    solution.set_tolerance(worst.residual)
+    matrix.resume(edit solution, 2000)
+    matrix.expect_solved(Request { ..loose, tolerance: worst.residual }, solution)
+  }
+}
+
+// The pause may come while candidates wait to be measured, or with only some of the pairs locked.
+test "a tighter tolerance at any pause keeps the work on the missing pairs" {
+  set_time_limit(120s)
+  matrix = Matrix.long_chain(100)
+  start = random_vector(100, 1)
+  tight = Request { ..lowest, count: 4, basis_limit: 12, trusts_start: true }
+  whole = matrix.find(start, tight).products()
+  var paused = matrix.find(start, Request { ..tight, tolerance: 1e-7 }, budget: whole / 2)
+  while paused.missing > 0 {
+    matrix.resume(edit paused, 1)
+    var solution = copy paused
+    solution.set_tolerance(1e-9)
+    matrix.resume(edit solution, whole * 2 / 3)
+    matrix.expect_solved(tight, solution)
+  }
+}
+
+test "a search finishes though its tolerance changes after every product" {
+  matrix = Matrix.chain(24)
+  var request = Request { ..lowest, basis_limit: 8 }
+  var solution = matrix.find(random_vector(24, 1), request, budget: 0)
+  factors = each([0.99, 0.99], [1.01, 1.01], [0.1, 10.0])
+  while solution.missing > 0 {
+    request.tolerance *= factors[solution.products() % 2]
+    solution.set_tolerance(request.tolerance)
+    matrix.resume(edit solution, 1)
+    expect solution.products() < 500
+  }
+
+  matrix.expect_solved(request, solution)
+}
+
+// Polishing the first pair leaves some of these searches with nothing at all of the second.
+test "a trusted start loses no wanted vector to a tolerance that was out of reach" {
+  set_time_limit(120s)
+  matrix = Matrix.diagonal(List.filled_by(26, i => (-0.8).powi(i)))
+  request = Request { count: 2, end: :largest, tolerance: 1e-9, trusts_start: true }
+  for seed in 0..300 {
+    var start = random_vector(26, seed)
+    for i, value in matrix.spectrum {
+      if value < 0.6 { start[i] *= 1e-18 }
+    }
+
+    var solution = matrix.find(start, Request { ..request, tolerance: 1e-20 }, budget: 100)
+    solution.set_tolerance(1e-9)
+    matrix.resume(edit solution)
+    matrix.expect_solved(request, solution)
+  }
+}
+
 data Unplugged {}
 
 // A failure leaves `pairs` behind the search, which may have locked or unlocked some since.
