@@ -111,6 +111,16 @@ pub fn Solution.resume<E>(edit self, multiply: fn([F64], edit [F64]) fails E, bu
 // Gives the search another tolerance, for `resume` to go on with. A tighter one may put converged
 // pairs back among the missing. It's refused if `find` would refuse it, and then nothing changes.
 pub fn Solution.set_tolerance(edit self, tolerance: F64) fails BadRequest {
+  claim fails == not (tolerance.is_finite() and tolerance > 0.0)
+  claim if fails or tolerance == old @tolerance { identical(self, old self) }
+  claim if succeeds { identical(@tolerance, tolerance) }
+  claim identical(@state, old @state) and pair.apply never called
+  claim if tolerance >= old @tolerance {
+    identical(@pairs, old @pairs) and @missing == old @missing
+  }
+
+  claim pair.differ_only_in_marks(@pairs, old @pairs)
+
   request.check_tolerance(tolerance)
   if tolerance < @tolerance {
     pair.unmark_all_but(edit @pairs, @state.kept_at(tolerance))

@@ -130,6 +130,16 @@ fn Modes.advance<E>(edit self, functions: fn(Function, [F64], edit [F64]) fails 
 
 // Gives the search another tolerance, just as `Solution.set_tolerance` does.
 pub fn Modes.set_tolerance(edit self, tolerance: F64) fails BadRequest {
+  claim fails == not (tolerance.is_finite() and tolerance > 0.0)
+  claim if fails or tolerance == old @tolerance { identical(self, old self) }
+  claim if succeeds { identical(@tolerance, tolerance) }
+  claim identical(@state, old @state) and structure.apply never called
+  claim if tolerance >= old @tolerance {
+    identical(@pairs, old @pairs) and @missing == old @missing
+  }
+
+  claim pair.differ_only_in_marks(@pairs, old @pairs)
+
   request.check_tolerance(tolerance)
   if tolerance < @tolerance {
     pair.unmark_all_but(edit @pairs, @state.kept_at(tolerance))

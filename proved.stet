@@ -12,7 +12,14 @@ pub port Operator {
 }
 
 // One `find`, and then a `resume` for each later budget, whether or not the one before it failed.
-pub fn find_and_resume(start: [F64], wanted: Request, budget: Size, later: [Size]) -> Solution {
+// Before each, it may try another tolerance.
+pub fn find_and_resume(
+  start: [F64],
+  wanted: Request,
+  budget: Size,
+  later: [Size],
+  tolerances: [F64],
+) -> Solution {
   claim pair.apply.calls.size <= budget + later.sum()
   claim if succeeds { result.products() == pair.apply.calls.size }
   claim if succeeds {
@@ -25,6 +32,10 @@ pub fn find_and_resume(start: [F64], wanted: Request, budget: Size, later: [Size
     invariant solution.products() <= budget + later[..done].sum()
     invariant every found in solution.pairs { pair.was_measured(found) }
     invariant every found in solution.locked() { pair.was_measured(found) }
+
+    if tolerances.get(done) is some(tolerance) {
+      solution.set_tolerance(tolerance) catch _ {}
+    }
 
     solution.resume((x, edit y) => Operator.multiply(x, edit y), more) catch _ {}
   }
@@ -64,6 +75,7 @@ pub fn find_modes_and_resume(
   wanted: ModeRequest,
   budget: Size,
   later: [Size],
+  tolerances: [F64],
 ) -> Modes {
   claim structure.apply.calls.size <= budget + later.sum()
   claim if succeeds { result.calls().has_counted_since(Calls {}) }
@@ -83,6 +95,10 @@ pub fn find_modes_and_resume(
   for done, more in later {
     invariant structure.apply.calls.size <= budget + later[..done].sum()
     invariant every found in modes.locked() { pair.was_measured_as_mode(found) }
+
+    if tolerances.get(done) is some(tolerance) {
+      modes.set_tolerance(tolerance) catch _ {}
+    }
 
     modes.resume(
       (x, edit y) => Structure.stiffness(x, edit y),

@@ -164,7 +164,12 @@ pub fn ModeSearch.kept_at(self, tolerance: F64) -> [Pair] {
 
 // A looser tolerance undoes nothing, and the next review acts on it.
 pub fn ModeSearch.set_tolerance(edit self, tolerance: F64) {
-  if tolerance < @request.tolerance {
+  claim identical(@request, ModeRequest { ..old @request, tolerance })
+  claim every finished in @basis.locked { finished.is_among(old @basis.locked) }
+  claim @calls == old @calls
+  claim if 0.0 < tolerance and tolerance == old @request.tolerance { identical(self, old self) }
+
+  if not (tolerance >= @request.tolerance) {
     @tighten(tolerance)
   } else if tolerance > @request.tolerance {
     @aim.tolerance = tolerance

@@ -92,8 +92,21 @@ internal fn Pair.converged(take self, tolerance: F64) -> Pair? {
 
 // Takes the mark of convergence from each of the pairs that isn't one of those that are kept.
 pub fn unmark_all_but(edit pairs: List<Pair>, kept: [Pair]) {
+  claim differ_only_in_marks(pairs, old pairs)
+  claim every found in pairs {
+    if found.is_converged { kept.has(found) }
+  }
+
   for edit found in pairs {
     if not kept.has(found) { found.is_converged = false }
+  }
+}
+
+pub spec fn differ_only_in_marks(pairs: [Pair], earlier: [Pair]) -> Bool {
+  pairs.size == earlier.size and every i in 0..pairs.size {
+    identical(pairs[i].value, earlier[i].value)
+      and identical(pairs[i].vector, earlier[i].vector)
+      and identical(pairs[i].residual, earlier[i].residual)
   }
 }
 

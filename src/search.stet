@@ -142,6 +142,9 @@ pub fn Search.kept_at(self, tolerance: F64) -> [Pair] {
 
 // How many of the pairs, from the first, meet the tolerance and leave later ones room to meet it.
 internal fn count_lockable(request: Request, pairs: [Pair]) -> Size {
+  claim result <= pairs.size
+  claim every i in 0..result { pairs[i].residual <= request.tolerance }
+
   for at, found in pairs {
     if not (found.residual <= request.tolerance) { return at }
     if crowds_later_pairs(request, pairs[..at], found.residual) { return at }
@@ -152,8 +155,13 @@ internal fn count_lockable(request: Request, pairs: [Pair]) -> Size {
 
 // A looser tolerance undoes nothing, and the next review acts on it.
 pub fn Search.set_tolerance(edit self, tolerance: F64) {
+  claim identical(@request, Request { ..old @request, tolerance })
+  claim every finished in @basis.locked { finished.is_among(old @basis.locked) }
+  claim @products == old @products
+  claim if 0.0 < tolerance and tolerance == old @request.tolerance { identical(self, old self) }
+
   if tolerance != @request.tolerance { @has_changed_tolerance = true }
-  if tolerance < @request.tolerance { @tighten(tolerance) }
+  if not (tolerance >= @request.tolerance) { @tighten(tolerance) }
   @request.tolerance = tolerance
 }
 
