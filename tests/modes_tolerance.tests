@@ -163,3 +163,27 @@ test "any changes at any pauses end with the nearest modes" (trusts_start: Bool,
   problem.resume(edit modes, 20_000)
   problem.expect_solved(modes)
 }
+
+test "a solver that answers at random gives no false pair, whatever the tolerances" (seed: u32) {
+  var rng = random.new(seed)
+  size = 1 + rng.below(12)
+  count = 1 + rng.below(size)
+  request = ModeRequest {
+    count,
+    target: 0.3,
+    tolerance: 1.0,
+    basis_limit: count + 2 + rng.below(4),
+  }
+
+  var rod = Structure.rod(size).posed(request)
+  var modes = rod.find(budget: 0)
+  for _ in 0..12 {
+    change(edit rod, edit modes, [5e-324, 1e-9, 0.1, 100.0, F64.max_value()][rng.below(5)])
+    rod.resume_with(edit modes, rng.below(100), :solver, (_, edit y) => {
+      scale = [0.0, 5e-324, 1e-320, 1e-160, 1.0, 1e299][rng.below(6)]
+      for edit item in y { item = scale * F64(rng.between(-1, 1)) }
+    })
+
+    rod.expect_honest(modes)
+  }
+}

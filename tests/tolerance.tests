@@ -2,7 +2,7 @@
 
 import lanczos { End, Request, Solution }
 import random
-import ./model { Matrix, random_vector }
+import ./model { Matrix, expect_perpendicular, random_vector }
 
 const chain = Matrix.long_chain(1000)
 const ramp = List.filled_by(1000, i => F64(i + 1))
@@ -239,4 +239,27 @@ test "any changes at any pauses end with the extreme pairs" (
   solution.set_tolerance(request.tolerance)
   matrix.resume(edit solution)
   matrix.expect_solved(request, solution)
+}
+
+test "a function that answers at random causes no panic, whatever the tolerances" (seed: u32) {
+  var rng = random.new(seed)
+  size = 1 + rng.below(12)
+  count = 1 + rng.below(size)
+  request = Request {
+    ..lowest,
+    count,
+    basis_limit: count + 2 + rng.below(4),
+    trusts_start: rng.below(2) == 0,
+  }
+
+  var solution = Matrix.chain(size).find(random_vector(size, seed), request, budget: 0)
+  for _ in 0..12 {
+    solution.set_tolerance([5e-324, 1e-160, 1e-9, 1.0, F64.max_value()][rng.below(5)])
+    solution.resume((_, edit y) => {
+      scale = [0.0, 5e-324, 1e-320, 1e-160, 1.0, 1e299][rng.below(6)]
+      for edit item in y { item = scale * F64(rng.between(-1, 1)) }
+    }, rng.below(30))
+
+    expect_perpendicular(solution.pairs, 1e-14)
+  }
 }
