@@ -44,10 +44,10 @@ is the one that I gave last.
   So are two modes whose distances from the target are that close.
 - A tolerance that can't be reached isn't an error. The budget runs out, and the residuals of the
   approximations show how close it got.
-- A looser tolerance keeps every locked pair. A tighter one keeps them up to the first that wouldn't
-  be locked now, which may be one that only just meets it. That pair and those locked after it count
-  as missing at once, and stay in `pairs` as approximations. The search goes on from their vectors.
-- A tighter tolerance also reopens a finished search whose last pair won a tie that's no longer one.
+- A search acts on a new tolerance at the next `resume`, even one with a budget of 0. Until then, the
+  pairs that a tighter one put among the missing stay there, even if it's taken back.
+- After a change of tolerance, a search for the extreme pairs from a trusted start begins again from
+  noise if it has lost a better value that it once saw.
 - Near the limit of rounding, the search sometimes starts again from its best approximation alone. A
   stop soon after that returns worse approximations of the other missing pairs than an earlier one.
 - The fresh search spends one product, or for modes one step, on a seed for its random vectors. So

@@ -42,7 +42,7 @@ This prints 0.00003932, 0.00015728 and 0.00035388. demo/main.stet finds the tone
 |-|-|
 | `count` | How many pairs to find, from 1 to the size of the starting vector. |
 | `end` | `:largest` or `:smallest`. Values keep their signs, so -9 is smaller than 1. |
-| `tolerance` | The largest residual that a converged pair may have. It's absolute, so scale it with your operator. Rounding keeps residuals above about 1e-15 times the largest magnitude of any eigenvalue. |
+| `tolerance` | The largest residual that a converged pair may have. It's absolute, so scale it with your operator. Rounding keeps residuals above about 1e-15 times the largest magnitude of any eigenvalue. You can [change it later](#changing-the-tolerance). |
 | `basis_limit` | The most vectors that the basis may hold, finished ones included. The default is `2 * count + 20`. The least is `count + 2`, or the size of the starting vector, but see "Memory and time". |
 | `trusts_start` | Skips the guard against overlooked pairs (see below). The default is false. |
 
@@ -55,6 +55,7 @@ This prints 0.00003932, 0.00015728 and 0.00035388. demo/main.stet finds the tone
 | `missing` | How many of the pairs haven't converged. The search is finished when it's 0. |
 | `pairs` | The converged pairs and the best approximations of the others, most extreme first. Each has a `value`, a `vector` of length 1, a `residual` and `is_converged`. |
 | `resume(multiply, budget)` | Goes on from where it stopped. Pass the same operator. |
+| `tolerance`, `set_tolerance(tolerance)` | The search's tolerance now, and a way to [change it](#changing-the-tolerance). |
 | `products()`, `basis_size()` | How many calls have been made in all, and how many vectors the basis holds now. |
 
 A residual is the length of `A * vector - value * vector`, and always comes from a call of your
@@ -159,6 +160,7 @@ target. Before it finishes, the search also rules out a nearer mode on the targe
 | `missing` | How many of the pairs haven't converged. The search is finished when it's 0. |
 | `pairs` | The converged pairs, and the approximations that the budget let it measure, lowest value first. Each vector has `v·Mv = 1`, and any two have `u·Mv = 0`, to within rounding. |
 | `resume(stiffness, mass, solve, budget)` | Goes on from where it stopped. Pass the same functions. |
+| `tolerance`, `set_tolerance(tolerance)` | The search's tolerance now, and a way to [change it](#changing-the-tolerance). |
 | `calls()` | How many calls each function has had in all, as `stiffness`, `mass` and `solver`, and their `total()`. |
 | `basis_size()` | How many vectors the basis holds now. |
 
@@ -190,7 +192,17 @@ where `|K|` is the largest sum of the magnitudes in a row of K. The last factor 
 of a row that the mode moves. For the rod above, that comes to 5e-15. For a beam of length 1 in 200
 elements, `|K|` is 4e8 and a row's mass is 1/200, which gives 8e-5, though its lowest value is 12.
 Halving the elements' length multiplies that by 16. With a tolerance that's out of reach, the budget
-runs out, and the approximations' residuals show how close it got.
+runs out, and the approximations' residuals show how close it got. You can then
+[change the tolerance](#changing-the-tolerance), and go on from the work that's been done:
+
+```stet
+request = ModeRequest { count: 4, target: 0.0, tolerance: 1e-8 }
+var modes = lanczos.find_modes(stiffness, mass, solve, start, request, budget: 1000)
+
+// For the beam, all 4 are missing, and their residuals have stopped near 1e-5.
+modes.set_tolerance(1e-3)
+modes.resume(stiffness, mass, solve, budget: 1000)
+```
 
 ### Where to put the target for a free structure
 
@@ -217,6 +229,27 @@ Besides the basis and the vectors in `pairs`, it holds at most six work vectors,
 The beam's four lowest modes take about 170 calls, of which 50 are solves. test/long_rod.stet finds
 5 modes of a million rows in about as many, 2.5 seconds and 225 MB. As with `find`, leave the basis
 room for any values that are about as far from the target as the wanted ones, on either side.
+
+## Changing the tolerance
+
+Both a `Solution` and `Modes` have `set_tolerance`, which you can call between any two calls, as
+often as you like. It calls none of your functions. The next `resume` goes on from the work that's
+been done, and the totals of calls carry on. A tolerance that isn't finite and above 0 fails with
+`BadRequest.tolerance_not_positive`. That, or the same tolerance again, changes nothing.
+
+**A looser tolerance** leaves `pairs` and `missing` as they are. An approximation that's now good
+enough counts as missing until you resume.
+
+**A tighter one** may raise `missing` at once, even in a finished search. A converged pair that no
+longer meets it, or only just does, becomes an approximation again, and so do those that were found
+after it. So does the last pair, if it won a tie that the new tolerance may break. The search goes
+on from their vectors, but if a pair before the last was given up, it repeats the fresh search that
+guards against overlooked pairs. For the 3 smallest pairs of 1,000 masses on springs, going from
+1e-7 to 1e-9 takes two thirds of a new search's products, or about a quarter with a trusted start.
+A tighter tolerance that you take back before you resume costs no calls.
+
+The final pairs needn't match, to the last bit, those of a search that had the last tolerance all
+along.
 
 ## What's proved
 
@@ -260,6 +293,15 @@ Of `find_modes`:
 - It fails with a `BadRequest` exactly when `find` would, and otherwise with `BadTarget` exactly
   when the target isn't finite. It then hasn't called your functions.
 
+Of `set_tolerance`, for both:
+
+- The rules above still hold after any changes, of the last tolerance that was accepted.
+- It calls none of your functions, and changes no total of calls.
+- It fails exactly when the tolerance isn't finite and above 0. That, or the same tolerance again,
+  leaves the search exactly as it was. Any other tolerance reads back as `tolerance`.
+- It changes no pair's value, vector or residual, and a looser tolerance changes neither `pairs` nor
+  `missing`. That a tighter one keeps the pairs that are well within it is only tested.
+
 proved.stet runs the package on functions that may answer anything, or fail, so these hold whatever
 yours do. They're about calls that don't panic.
 
@@ -290,6 +332,12 @@ magnitude. They check that:
 - pausing anywhere, or a failure at any call of any function, gives the very same pairs as one run
 - a bad answer is blamed on the right function, and a negative mass is found out
 - a search holds no more memory than "Memory and time for modes" says
+
+For a change of tolerance, in both searches, they check that:
+
+- after changes at any pauses, the search finishes with the extreme or nearest pairs
+- a tighter tolerance breaks a tie that a looser one allowed, even one across the target
+- going on takes fewer calls than a new search, on chains, a rod and the beam
 
 ## What's checked at run time
 
