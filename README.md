@@ -295,7 +295,8 @@ Of `find_modes`:
 
 Of `set_tolerance`, for both:
 
-- The rules above still hold after any changes, of the last tolerance that was accepted.
+- The rules above still hold after any changes, of the last tolerance that was accepted. The one on
+  when a search finishes is proved from the next `resume` on, and is only tested before then.
 - It calls none of your functions, and changes no total of calls.
 - It fails exactly when the tolerance isn't finite and above 0. That, or the same tolerance again,
   leaves the search exactly as it was. Any other tolerance reads back as `tolerance`.
