@@ -253,11 +253,15 @@ along.
 
 ## What's proved
 
+These rules hold whatever your functions answer, and even if they fail, for any call that doesn't
+panic. They don't say that a search finishes, that its pairs are the extreme or nearest ones, or
+that its vectors are perpendicular and of unit length or mass. Those are only tested, and so is the
+routine that takes a vector's length.
+
 Of `find`:
 
 - Every returned pair's `residual` is the length of `y - value * vector`, where `y` is what your
-  function answered for that very vector, in this call or an earlier one. The routine that takes a
-  vector's length is only tested.
+  function answered for that very vector, in this call or an earlier one.
 - A pair is marked converged only if its `residual` is within the tolerance.
 - The basis never holds more vectors than the limit. That counts the locked vectors, the ones being
   searched and the next one. The memory that a search takes is only tested.
@@ -266,10 +270,12 @@ Of `find`:
 - The pairs are sorted, most extreme first.
 - Your function is never called more often than the budget, and `products()` counts every call, even
   one that fails. A call that returns with pairs missing has spent all of its budget.
-- Unless the start is trusted, a search finishes only when the pair that it found last beats none of
-  the others by more than half of the tolerance. That this pair comes from a fresh search, and is
-  the best that's left, is only tested.
+- Unless the start is trusted, a search doesn't finish while the pair that it found last is more
+  extreme than an earlier one by over half of the tolerance. That this pair comes from a fresh search
+  is only tested.
 - Measuring the approximations at a pause changes nothing in the search but its count of products.
+  That count steers the search near the limit of rounding, so there a pause can change the final
+  pairs and what they cost.
 - A `resume` that fails leaves `pairs` and `missing` as they were.
 - `find` fails with a `BadRequest` exactly when the start is all zeros or isn't finite, the
   tolerance isn't finite and positive, or `count` or `basis_limit` is outside the range given above.
@@ -284,27 +290,28 @@ Of `find_modes`:
 - `missing` is exactly `count` less the number of pairs that are marked converged, there are never
   more than `count` pairs, and they're sorted, lowest value first.
 - Your functions together are never called more often than the budget, and `calls()` counts every
-  call of each, even one that fails. That's proved of the one helper that calls them. That nothing
-  goes around the helper is only tested.
-- A search finishes only when the pair that it found last is nearer than none of the others by more
-  than half of the tolerance. That no nearer mode is left is only tested.
+  call of each, even one that fails.
+- A search doesn't finish while the pair that it found last is nearer the target than an earlier one
+  by over half of the tolerance.
 - Measuring the approximations at a pause changes nothing in the search but its counts of calls.
+  That a paused search ends with the same pairs as one long run is only tested.
 - A `resume` that fails leaves `pairs` and `missing` as they were.
 - It fails with a `BadRequest` exactly when `find` would, and otherwise with `BadTarget` exactly
   when the target isn't finite. It then hasn't called your functions.
 
+For modes, these proofs are about one helper that calls your three functions. It's only tested that
+the helper is given K, M and the solver in the right order, and that no call goes around it.
+
 Of `set_tolerance`, for both:
 
-- The rules above still hold after any changes, of the last tolerance that was accepted. The one on
-  when a search finishes is proved from the next `resume` on, and is only tested before then.
+- After any changes, the rules above hold with the last tolerance that was accepted. The one on when
+  a search finishes is proved from the next `resume` on, and is only tested before then.
 - It calls none of your functions, and changes no total of calls.
 - It fails exactly when the tolerance isn't finite and above 0. That, or the same tolerance again,
   leaves the search exactly as it was. Any other tolerance reads back as `tolerance`.
 - It changes no pair's value, vector or residual, and a looser tolerance changes neither `pairs` nor
-  `missing`. That a tighter one keeps the pairs that are well within it is only tested.
-
-proved.stet runs the package on functions that may answer anything, or fail, so these hold whatever
-yours do. They're about calls that don't panic.
+  `missing`. Which pairs a tighter one leaves converged is only tested, and so is that the next
+  `resume` goes on from the work that's been done.
 
 ## What's only tested
 
