@@ -111,3 +111,21 @@ test "a tolerance that rounding rules out leaves good approximations, and says t
   expect solution.missing == 3 and solution.pairs.size == 3
   expect solution.pairs.all(pair => pair.residual <= 1e-13)
 }
+
+// The second tolerance is half of the least that README.md advises.
+test "pauses near the limit of rounding change no pair, and cost only their measuring" {
+  set_time_limit(120s)
+  matrix = Matrix.long_chain(500)
+  ones = List.filled(500, 1.0)
+  tight = Request { count: 6, end: :smallest, tolerance: each(5e-15, 2e-15) }
+  whole = matrix.find(ones, tight, budget: 200_000)
+  matrix.expect_solved(tight, whole)
+
+  var paused = matrix.find(ones, tight, budget: 100)
+  while paused.missing > 0 {
+    matrix.resume(edit paused, 100)
+    expect 100 * paused.products() <= 107 * whole.products()
+  }
+
+  expect paused.pairs == whole.pairs
+}
