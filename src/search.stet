@@ -197,7 +197,7 @@ pub fn Search.measure_guesses<E>(
     every guess in result { not guess.is_converged and pair.was_measured(guess) }
   }
 
-  claim identical(self, Search { ..old self, products: @products })
+  claim identical(self, old self)
 
   var guesses = List<Pair>()
   for done, ritz in @ranked()[..count] {

@@ -1,4 +1,5 @@
 import lanczos { BadAnswer, Calls, Function, ModeRequest, least_mode_budget }
+import random
 import ./structures { Structure }
 
 const request = ModeRequest { count: 3, target: 1.0, tolerance: 1e-9, basis_limit: 8 }
@@ -62,6 +63,31 @@ test "any pauses lead to the very same modes as one run" (budgets: List<u8>) {
 
   rod.resume(edit modes, 20_000)
   expect modes.pairs == rod.find().pairs
+}
+
+test "pauses change no mode near the limit of rounding either" (is_ring: Bool, seed: u32) {
+  set_time_limit(120s)
+  var rng = random.new(seed)
+  size = 10 + rng.below(20)
+  count = 1 + rng.below(4)
+  problem = (if is_ring { Structure.ring(size) } else { Structure.rod(size) }).posed(ModeRequest {
+    count,
+    target: rng.float() - 0.5,
+    tolerance: [2e-16, 4e-16, 1e-15, 5e-15][rng.below(4)],
+    basis_limit: count + 2 + rng.below(8),
+  })
+
+  // Only the last tolerance is sure to be in reach.
+  whole = problem.find(budget: 2000)
+  if whole.missing > 0 { return }
+
+  var modes = problem.find(budget: 0)
+  while modes.missing > 0 {
+    problem.resume(edit modes, rng.below(48))
+    expect modes.calls().total() < 6000
+  }
+
+  expect modes.pairs == whole.pairs
 }
 
 test "finished modes make no more calls" {

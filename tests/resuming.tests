@@ -1,4 +1,5 @@
-import lanczos { BadProduct, Request }
+import lanczos { BadProduct, End, Request }
+import random
 import ./model { Matrix, random_vector }
 
 const chain = Matrix.chain(24)
@@ -128,4 +129,34 @@ test "pauses near the limit of rounding change no pair, and cost only their meas
   }
 
   expect paused.pairs == whole.pairs
+}
+
+// A budget of 1 takes a step and measures nothing, so it stands for the run that never pauses.
+test "at any tolerance, pauses and failures change no step of a search" (end: End, seed: u32) {
+  set_time_limit(120s)
+  var rng = random.new(seed)
+  size = 20 + rng.below(20)
+  count = 1 + rng.below(12)
+
+  // The largest magnitude is 4, so rounding leaves residuals near 2e-15.
+  matrix = if rng.below(2) == 0 { Matrix.rings(1, size) } else { Matrix.long_chain(size) }
+  drawn = Request {
+    count,
+    end,
+    tolerance: [1e-20, 1.8e-15, 1.8e-15, 2e-15, 4e-15, 1e-6][rng.below(6)],
+    basis_limit: count + 2 + rng.below(8),
+    trusts_start: rng.below(4) == 0,
+  }
+
+  var plain = matrix.find(random_vector(size, seed), drawn, budget: 0)
+  var paused = copy plain
+  while paused.missing > 0 and plain.products() < 1000 {
+    expect paused.resume((_, edit _y) => fail Unplugged {}, 10) fails Unplugged {}
+    before = paused.products()
+    matrix.resume(edit paused, rng.below(12))
+
+    measured = paused.pairs.count(pair => not pair.is_converged)
+    for _ in before + measured..paused.products() { matrix.resume(edit plain, 1) }
+    expect paused.pairs.filter(pair => pair.is_converged) == plain.pairs
+  }
 }
