@@ -20,7 +20,8 @@ is the one that I gave last.
    fresh search guards this, so near ties are its limit: a value may be passed over if it's within a
    few tolerances of one that's returned, or within the square root of m tolerances of a cluster of
    m values.
-6. Stopping and continuing loses no work, and gives the same answer as one long run.
+6. Stopping and continuing loses no work, and gives the same pairs as one long run, to the last bit
+   and at any tolerance. A pause costs only the calls that measure its approximations.
 7. Changing the tolerance never calls my functions.
 8. A refused tolerance, or the same one again, leaves the search exactly as it was.
 

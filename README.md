@@ -273,9 +273,9 @@ Of `find`:
 - Unless the start is trusted, a search doesn't finish while the pair that it found last is more
   extreme than an earlier one by over half of the tolerance. That this pair comes from a fresh search
   is only tested.
-- Measuring the approximations at a pause changes nothing in the search but its count of products.
-  That count steers the search near the limit of rounding, so there a pause can change the final
-  pairs and what they cost.
+- Measuring the approximations at a pause changes nothing in the search, which can't see the count
+  of products. The types ensure both. That a paused search ends with the same pairs as one long run
+  is only tested.
 - A `resume` that fails leaves `pairs` and `missing` as they were.
 - `find` fails with a `BadRequest` exactly when the start is all zeros or isn't finite, the
   tolerance isn't finite and positive, or `count` or `basis_limit` is outside the range given above.
@@ -325,7 +325,8 @@ runs the built package on a million. They check that:
 - a converged pair that nothing beats is kept, and a tolerance a little above rounding is reached
 - each residual matches one that's computed separately, and the vectors are perpendicular and of
   length 1, even after thousands of restarts
-- pausing anywhere, or recovering from a failed product, gives the very same pairs as one run
+- pausing anywhere, or recovering from a failed product, gives the very same pairs as one run, at
+  any tolerance, and costs only the products that measure approximations or fail
 - a search holds no more memory than "Memory and time" says
 - `trusts_start` saves the fresh search
 

@@ -28,6 +28,7 @@ pub type Solution {
   // The request's, or the last one that `set_tolerance` accepted.
   pub readonly tolerance: F64,
   state: Search,
+  product_count: Int = 0,
 }
   claim every found in @pairs {
     if found.is_converged { found.residual <= @tolerance }
@@ -97,11 +98,12 @@ pub fn Solution.resume<E>(edit self, multiply: fn([F64], edit [F64]) fails E, bu
     invariant pair.are_measured(@state.basis.locked, old @state.basis.locked)
     decreases left
 
+    @product_count += 1
     @state.step(multiply)
     left -= 1
   }
 
-  guesses = @state.measure_guesses(multiply, min(@state.guess_count(), left))
+  guesses = @state.measure_guesses(multiply, edit @product_count, min(@state.guess_count(), left))
   prove guesses.count(found => found.is_converged) == 0
   prove @state.basis.locked.count(found => found.is_converged) == @state.basis.locked.size
   @pairs = in_order(@state.basis.locked, guesses, @state.request.end)
@@ -114,7 +116,8 @@ pub fn Solution.set_tolerance(edit self, tolerance: F64) fails BadRequest {
   claim fails == not (tolerance.is_finite() and tolerance > 0.0)
   claim if fails or tolerance == old @tolerance { identical(self, old self) }
   claim if succeeds { identical(@tolerance, tolerance) }
-  claim identical(@state, old @state) and pair.apply never called
+  claim identical(@state, old @state) and @products() == old @products()
+  claim pair.apply never called
   claim if tolerance >= old @tolerance {
     identical(@pairs, old @pairs) and @missing == old @missing
   }
@@ -162,7 +165,7 @@ spec fn is_sorted_from(end: End, pairs: [Pair]) -> Bool {
 }
 
 // How many times the operator has been called, by `find` and every `resume` since.
-pub fn Solution.products(self) -> Int { @state.products }
+pub fn Solution.products(self) -> Int { @product_count }
 
 // How many vectors the basis holds now.
 pub fn Solution.basis_size(self) -> Int {

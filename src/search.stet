@@ -23,7 +23,9 @@ internal const kept_tenths = [2, 7, 4, 6, 3, 5]
 pub type Search {
   pub readonly request: Request,
   pub readonly basis: Basis,
-  pub readonly products: Int = 0,
+  // How many steps have succeeded. The count of products is kept out of the search's reach, since
+  // pauses and failures add to that.
+  steps: Int = 0,
   // How many of the first active vectors look converged, and are waiting to be measured.
   candidates: Size = 0,
   // The number of active vectors at which to look at the Ritz pairs, if the basis isn't full first.
@@ -32,7 +34,7 @@ pub type Search {
   turn: Size = 0,
   // The residual that the first candidate had when it was last polished.
   polished_from: F64 = F64.infinity(),
-  // How many products had been made by then.
+  // How many steps had been taken by then.
   polished_at: Int = 0,
   // The largest magnitude of any Ritz value so far, which sets the size of rounding errors.
   magnitude: F64 = 0.0,
@@ -102,13 +104,14 @@ fn Search.reseed(edit self) {
 pub fn Search.step<E>(edit self, multiply: fn([F64], edit [F64]) fails E) {
   require @missing() > 0
 
-  claim pair.apply.calls.size == 1 and @products == old @products + 1
+  claim pair.apply.calls.size == 1
   claim identical(@request, old @request)
   claim pair.are_measured(@basis.locked, old @basis.locked)
 
-  @products += 1
   if @candidates > 0 {
-    return @try_to_lock(Pair.measure(multiply, @basis.straighten(@basis.active[0], [])))
+    measured = Pair.measure(multiply, @basis.straighten(@basis.active[0], []))
+    @steps += 1
+    return @try_to_lock(measured)
   }
 
   if not @is_reseeded and @is_on_last_pair() and not @basis.active.is_empty() { @reseed() }
@@ -117,6 +120,7 @@ pub fn Search.step<E>(edit self, multiply: fn([F64], edit [F64]) fails E) {
   if not @basis.can_grow() { @basis.restart(@ranked()[..@basis.active.size - 1]) }
 
   @basis.grow(multiply)
+  @steps += 1
   if not @basis.can_grow() or @basis.active.size >= @review_at { @review() }
 }
 
@@ -157,7 +161,6 @@ internal fn count_lockable(request: Request, pairs: [Pair]) -> Size {
 pub fn Search.set_tolerance(edit self, tolerance: F64) {
   claim identical(@request, Request { ..old @request, tolerance })
   claim every finished in @basis.locked { finished.is_among(old @basis.locked) }
-  claim @products == old @products
   claim if 0.0 < tolerance and tolerance == old @request.tolerance { identical(self, old self) }
 
   if tolerance != @request.tolerance { @has_changed_tolerance = true }
@@ -183,27 +186,27 @@ fn Search.tighten(edit self, tolerance: F64) {
 // How many of the missing pairs have an approximation.
 pub fn Search.guess_count(self) -> Int { min(@missing(), @basis.active.size) }
 
-// Measures the best few approximations, with one product each. The search goes on unaffected.
+// Measures the best few approximations, with one product each. It only reads the search, so a pause
+// can't change the outcome.
 pub fn Search.measure_guesses<E>(
-  edit self,
+  self,
   multiply: fn([F64], edit [F64]) fails E,
+  edit products: Int,
   count: Size,
 ) -> List<Pair> {
   require count <= @guess_count()
 
-  claim @products == old @products + pair.apply.calls.size and pair.apply.calls.size <= count
+  claim products == old products + pair.apply.calls.size and pair.apply.calls.size <= count
   claim if succeeds { result.size == count and pair.apply.calls.size == count }
   claim if succeeds {
     every guess in result { not guess.is_converged and pair.was_measured(guess) }
   }
 
-  claim identical(self, old self)
-
   var guesses = List<Pair>()
   for done, ritz in @ranked()[..count] {
     invariant guesses.size == done and pair.apply.calls.size == done
 
-    @products += 1
+    products += 1
     guesses.push(Pair.measure(multiply, @basis.straighten(@basis.vector_of(ritz), guesses)))
   }
 
@@ -243,7 +246,7 @@ fn Search.review(edit self) {
 }
 
 // How far off rounding may have put a Ritz value. Every step may add to that.
-fn Search.rounding(self) -> F64 { 100.0 * F64.epsilon() * F64(@products) * @magnitude }
+fn Search.rounding(self) -> F64 { 100.0 * F64.epsilon() * F64(@steps) * @magnitude }
 
 fn Search.schedule_review(edit self) {
   @review_at = @basis.active.size * 5 / 4 + @missing() + review_interval
@@ -326,7 +329,7 @@ fn Search.polish(edit self, residual: F64) {
 
   @candidates = 0
   @polished_from = residual
-  @polished_at = @products
+  @polished_at = @steps
   @basis.start_from_first()
   @schedule_review()
 }
@@ -339,7 +342,7 @@ fn Search.is_worth_polishing(self, residual: F64) -> Bool {
 
   // A polish can fail by bad luck, so it's tried again whenever the search has doubled in length.
   is_in_reach = @request.tolerance >= 2.0 * F64.epsilon() * @magnitude
-  is_improving or (is_in_reach and @products / 2 >= @polished_at)
+  is_improving or (is_in_reach and @steps / 2 >= @polished_at)
 }
 
 // Whether rounding has taken a candidate so far past the locking threshold that its error, with
