@@ -18,6 +18,8 @@ pub type Basis {
   pub readonly limit: Size,
   // Finished pairs. They never change, and all the other vectors are kept perpendicular to them.
   pub readonly locked: List<Pair> = [],
+  // For each locked pair, what its residual would be without rounding.
+  pub readonly estimates: List<F64> = [],
   pub readonly active: List<List<F64>> = [],
   // The vector to multiply next. It's none if the last product led nowhere new.
   next: List<F64>?,
@@ -89,6 +91,12 @@ pub fn Basis.ritz_pairs(self) -> List<Ritz> {
   })
 }
 
+// Just after a restart, this is the Ritz pair that the first active vector belongs to.
+pub fn Basis.first_ritz(self) -> Ritz {
+  weights = List.filled_by(@active.size, i => F64(Int(i == 0)))
+  Ritz { value: @projection[0][0], weights, estimate: @coupling[0].abs() }
+}
+
 pub fn Basis.vector_of(self, ritz: Ritz) -> List<F64> {
   var vector = List.filled(@dimension, 0.0)
   vectors.add_combination(edit vector, ritz.weights, borrow_all(@active))
@@ -115,7 +123,7 @@ pub fn Basis.restart(edit self, kept: [Ritz]) {
 }
 
 // Replaces the first active vector by the pair that was measured from it, just after a restart.
-pub fn Basis.lock_first(edit self, take finished: Pair) {
+pub fn Basis.lock_first(edit self, take finished: Pair, estimate: F64) {
   require @active.size >= 1
 
   _ = @active.remove(0)
@@ -123,10 +131,14 @@ pub fn Basis.lock_first(edit self, take finished: Pair) {
   _ = @projection.remove(0)
   for edit row in @projection { _ = row.remove(0) }
   @locked.push(finished)
+  @estimates.push(estimate)
 }
 
 // Gives a locked pair's direction back to the search.
-pub fn Basis.unlock(edit self, at: Size) { _ = @locked.remove(at) }
+pub fn Basis.unlock(edit self, at: Size) {
+  _ = @locked.remove(at)
+  _ = @estimates.remove(at)
+}
 
 // Unlocks the pairs from `first` on, and returns one vector to start again from. They can't simply
 // rejoin the active vectors, since locking dropped their part of the equation above Basis.
@@ -143,6 +155,7 @@ pub fn Basis.unlock_from(
 ) -> List<F64> {
   require first < @locked.size
 
+  @estimates.truncate(first)
   var blend = List.filled(@dimension, 0.0), allowed = harmless
   for unlocked in @locked.split_off(first) {
     vectors.add_multiple(edit blend, 1.0 + @rng.float(), unlocked.vector)

@@ -44,7 +44,8 @@ test "any steps leave the basis sound" (steps: List<Step>, values: [u8; 8], room
       :start_from_first => if not basis.active.is_empty() { basis.start_from_first() }
       :lock => if not basis.active.is_empty() {
         basis.restart(basis.ritz_pairs())
-        basis.lock_first(Pair.measure((x, edit y) => stretch(diagonal, x, edit y), basis.active[0]))
+        measured = Pair.measure((x, edit y) => stretch(diagonal, x, edit y), basis.active[0])
+        basis.lock_first(measured, basis.first_ritz().estimate)
       }
     }
 
@@ -144,7 +145,7 @@ test "any steps leave the basis perpendicular through M" (
         )
 
         match measured {
-          some(mode) => basis.lock_refined(mode.pair, mode.mass_product)
+          some(mode) => basis.lock_refined(mode.pair, mode.pair.residual, mode.mass_product)
           none => basis.expect_along_locked(List.filled_by(8, i => first[i] / values[i]), masses)
         }
       }

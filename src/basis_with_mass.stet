@@ -131,13 +131,13 @@ pub fn Basis.refine<E>(
 
 // Replaces the first active vector by the pair that was refined from it, just after a restart. The
 // rotation that takes one to the other turns the rest too, which keeps them all perpendicular.
-pub fn Basis.lock_refined(edit self, take finished: Pair, mass_product: [F64]) {
+pub fn Basis.lock_refined(edit self, take finished: Pair, estimate: F64, mass_product: [F64]) {
   require @active.size >= 1
 
   cos = vectors.dot(@active[0], mass_product)
   var halfway = copy finished.vector
   vectors.add_multiple(edit halfway, (1.0).copysign(cos), @active[0])
-  @lock_first(finished)
+  @lock_first(finished, estimate)
 
   for edit vector in @active { turn_away(edit vector, mass_product, halfway, cos) }
   if not @is_coupled() { return }

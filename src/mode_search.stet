@@ -150,7 +150,7 @@ pub fn ModeSearch.kept_at(self, tolerance: F64) -> [Pair] {
   if tolerance >= @request.tolerance { return locked }
 
   wanted = ModeRequest { ..@request, tolerance }.plain()
-  kept = search.count_lockable(wanted, locked)
+  kept = search.count_lockable(wanted, locked, @basis.estimates, magnitude: 0.0)
   if kept < wanted.count { return locked[..kept] }
 
   last = locked[kept - 1]
@@ -373,14 +373,15 @@ fn ModeSearch.try_to_lock(edit self, take refined: MeasuredMode?) {
     return
   }
 
-  if @is_worth_polishing(measured.residual) { return @polish(measured) }
+  estimate = likely_residual(@basis.first_ritz())
+  if @is_worth_polishing(measured.residual, estimate) { return @polish(measured) }
   finished = measured.converged(@request.tolerance) else {
     @candidates = 0
     return
   }
 
   @unlock_outranked([@request.distance(finished.value)], search.tie_margin(@request.plain()))
-  @basis.lock_refined(finished, mass_product)
+  @basis.lock_refined(finished, estimate, mass_product)
   @heaviest = max(@heaviest, weight)
   @polished_from = F64.infinity()
   @candidates -= 1
@@ -405,10 +406,11 @@ fn ModeSearch.polish(edit self, measured: Pair) {
 
 fn ModeSearch.is_improving(self, residual: F64) -> Bool { residual < @polished_from / 2.0 }
 
-fn ModeSearch.is_worth_polishing(self, residual: F64) -> Bool {
+fn ModeSearch.is_worth_polishing(self, residual: F64, estimate: F64) -> Bool {
   is_improving = @is_improving(residual)
   if residual <= @request.tolerance {
-    return is_improving and search.crowds_later_pairs(@aim, @basis.locked, residual)
+    return is_improving
+      and search.crowds_later_pairs(@aim, @basis.locked, residual, estimate, magnitude: 0.0)
   }
 
   // A polish can fail by bad luck, so it's tried again whenever the search has doubled in length.

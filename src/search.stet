@@ -131,7 +131,7 @@ pub fn Search.kept_at(self, tolerance: F64) -> [Pair] {
   if tolerance >= @request.tolerance { return locked }
 
   wanted = Request { ..@request, tolerance }
-  kept = count_lockable(wanted, locked)
+  kept = count_lockable(wanted, locked, @basis.estimates, @magnitude)
   if kept < wanted.count { return locked[..kept] }
 
   // The last pair rules out hidden ones only as far as it has converged, and it may now beat a pair
@@ -145,13 +145,20 @@ pub fn Search.kept_at(self, tolerance: F64) -> [Pair] {
 }
 
 // How many of the pairs, from the first, meet the tolerance and leave later ones room to meet it.
-internal fn count_lockable(request: Request, pairs: [Pair]) -> Size {
+internal fn count_lockable(
+  request: Request,
+  pairs: [Pair],
+  estimates: [F64],
+  magnitude: F64,
+) -> Size {
   claim result <= pairs.size
   claim every i in 0..result { pairs[i].residual <= request.tolerance }
 
   for at, found in pairs {
     if not (found.residual <= request.tolerance) { return at }
-    if crowds_later_pairs(request, pairs[..at], found.residual) { return at }
+    if crowds_later_pairs(request, pairs[..at], found.residual, estimates[at], magnitude) {
+      return at
+    }
   }
 
   pairs.size
@@ -292,7 +299,8 @@ fn Search.try_to_lock(edit self, take measured: Pair) {
       or identical(some(found), measured.converged(@request.tolerance))
   }
 
-  if @is_worth_polishing(measured.residual) { return @polish(measured.residual) }
+  estimate = @basis.first_ritz().estimate
+  if @is_worth_polishing(measured.residual, estimate) { return @polish(measured.residual) }
   finished = measured.converged(@request.tolerance) else {
     @candidates = 0
     return
@@ -305,7 +313,7 @@ fn Search.try_to_lock(edit self, take measured: Pair) {
 
   // A measured value is free of the projection's errors, so it settles what a review couldn't.
   @unlock_outranked([finished.value], tie_margin(@request))
-  @basis.lock_first(finished)
+  @basis.lock_first(finished, estimate)
   @polished_from = F64.infinity()
   @candidates -= 1
   if @is_on_last_pair() { @start_afresh() }
@@ -334,10 +342,11 @@ fn Search.polish(edit self, residual: F64) {
   @schedule_review()
 }
 
-fn Search.is_worth_polishing(self, residual: F64) -> Bool {
+fn Search.is_worth_polishing(self, residual: F64, estimate: F64) -> Bool {
   is_improving = residual < @polished_from / 2.0
   if residual <= @request.tolerance {
-    return is_improving and crowds_later_pairs(@request, @basis.locked, residual)
+    return is_improving
+      and crowds_later_pairs(@request, @basis.locked, residual, estimate, @magnitude)
   }
 
   // A polish can fail by bad luck, so it's tried again whenever the search has doubled in length.
@@ -345,10 +354,24 @@ fn Search.is_worth_polishing(self, residual: F64) -> Bool {
   is_improving or (is_in_reach and @steps / 2 >= @polished_at)
 }
 
-// Whether rounding has taken a candidate so far past the locking threshold that its error, with
-// those of the locked pairs, could use up most of a later pair's tolerance.
-internal fn crowds_later_pairs(request: Request, locked: [Pair], residual: F64) -> Bool {
+// Whether a pair is so far past the locking threshold that its error, with those of the locked
+// pairs, could use up most of a later pair's tolerance.
+//
+// The errors that estimates show may all point one way, so the threshold shrinks with the count.
+// Rounding errors point every way, and however many there are, a later pair gets about one's worth.
+// Even that's too much at a tolerance near the rounding of the operator's `magnitude`. A search for
+// modes gives that as 0, since it can unlock the pairs that turn out to block a later one.
+internal fn crowds_later_pairs(
+  request: Request,
+  locked: [Pair],
+  residual: F64,
+  estimate: F64,
+  magnitude: F64,
+) -> Bool {
+  threshold = locking_threshold(request)
+  is_scattered = estimate <= threshold and request.tolerance >= 30.0 * F64.epsilon() * magnitude
+  harmless = if is_scattered { request.tolerance / 2.0 } else { threshold }
   together = vectors.length(locked.map(finished => finished.residual) + [residual])
   has_later_pairs = locked.size + 1 < request.count
-  has_later_pairs and residual > locking_threshold(request) and together > 0.7 * request.tolerance
+  has_later_pairs and residual > harmless and together > 0.7 * request.tolerance
 }
