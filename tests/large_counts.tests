@@ -48,3 +48,21 @@ test "many modes cost about the same at a tolerance that they meet anyway" {
   rod.request.tolerance = easy_tolerance(loose.pairs)
   rod.expect_solved(rod.find(budget: loose.calls().total() * 3 / 2))
 }
+
+// So many pairs put the locking threshold below rounding, and every value is repeated.
+fn expect_solved_in_least_room(size: Size, count: Size, seed: u32) {
+  matrix = Matrix.with_spectrum(List.filled_by(size, i => F64(i % 17 - 8) / 2.0), seed)
+  request = Request { count, end: :smallest, tolerance: 3e-14, basis_limit: count + 2 }
+  matrix.expect_solved(request, matrix.find(List.filled(size, 1.0), request, budget: 5000))
+}
+
+test "an estimate that stops just short of the locking threshold doesn't stall the search" {
+  expect_solved_in_least_room(48, 40, 11498)
+}
+
+test "nearly all the pairs of any matrix with repeated values are found" (seed: u32) {
+  set_time_limit(120s)
+  var rng = random.new(seed)
+  size = 40 + rng.below(15)
+  expect_solved_in_least_room(size, size - 5 - rng.below(10), seed)
+}
