@@ -20,6 +20,12 @@ internal const review_interval = 20
 // time, which takes two to five times as many products when the wanted values are close together.
 internal const kept_tenths = [2, 7, 4, 6, 3, 5]
 
+// A residual is near the limit of rounding if it's less than this times the operator's magnitude.
+const near_rounding = 30.0 * F64.epsilon()
+
+// An estimate that's still falling seldom takes this many reviews from there to the threshold.
+const most_close_reviews = 500
+
 pub type Search {
   pub readonly request: Request,
   pub readonly basis: Basis,
@@ -36,6 +42,8 @@ pub type Search {
   polished_from: F64 = F64.infinity(),
   // How many steps had been taken by then.
   polished_at: Int = 0,
+  // How many reviews since the last candidate have found the best estimate down at rounding.
+  close_reviews: Int = 0,
   // The largest magnitude of any Ritz value so far, which sets the size of rounding errors.
   magnitude: F64 = 0.0,
   // Whether the noise depends on the operator yet.
@@ -242,6 +250,7 @@ fn Search.review(edit self) {
   // Pairs are locked from the end inward, so that an easy one can't take a harder one's place.
   threshold = locking_threshold(@request)
   @candidates = ranked[..lockable].find_where(ritz => ritz.estimate > threshold) else lockable
+  @break_stall(ranked[0])
 
   if @candidates > 0 or not @basis.can_grow() {
     needed = @guess_count()
@@ -250,6 +259,14 @@ fn Search.review(edit self) {
   }
 
   @schedule_review()
+}
+
+// A large count can put the locking threshold below rounding, where a repeated value's estimate may
+// stop falling. So a pair whose estimate has long been that small is measured anyway.
+fn Search.break_stall(edit self, best: Ritz) {
+  if best.estimate <= min(@request.tolerance, near_rounding * @magnitude) { @close_reviews += 1 }
+  if @close_reviews >= most_close_reviews { @candidates = max(@candidates, 1) }
+  if @candidates > 0 { @close_reviews = 0 }
 }
 
 // How far off rounding may have put a Ritz value. Every step may add to that.
@@ -369,7 +386,7 @@ internal fn crowds_later_pairs(
   magnitude: F64,
 ) -> Bool {
   threshold = locking_threshold(request)
-  is_scattered = estimate <= threshold and request.tolerance >= 30.0 * F64.epsilon() * magnitude
+  is_scattered = estimate <= threshold and request.tolerance >= near_rounding * magnitude
   harmless = if is_scattered { request.tolerance / 2.0 } else { threshold }
   together = vectors.length(locked.map(finished => finished.residual) + [residual])
   has_later_pairs = locked.size + 1 < request.count
