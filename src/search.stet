@@ -23,6 +23,9 @@ internal const kept_tenths = [2, 7, 4, 6, 3, 5]
 // A residual is near the limit of rounding if it's less than this times the operator's magnitude.
 const near_rounding = 30.0 * F64.epsilon()
 
+// With fewer pairs than this, a polish throws away so little that it's the safer choice.
+const large_count = 10
+
 // An estimate that's still falling seldom takes this many reviews from there to the threshold.
 const most_close_reviews = 500
 
@@ -387,7 +390,12 @@ internal fn crowds_later_pairs(
 ) -> Bool {
   threshold = locking_threshold(request)
   is_scattered = estimate <= threshold and request.tolerance >= near_rounding * magnitude
-  harmless = if is_scattered { request.tolerance / 2.0 } else { threshold }
+  harmless = if is_scattered and request.count >= large_count {
+    request.tolerance / 2.0
+  } else {
+    threshold
+  }
+
   together = vectors.length(locked.map(finished => finished.residual) + [residual])
   has_later_pairs = locked.size + 1 < request.count
   has_later_pairs and residual > harmless and together > 0.7 * request.tolerance
