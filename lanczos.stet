@@ -105,8 +105,9 @@ pub fn Solution.resume<E>(edit self, multiply: fn([F64], edit [F64]) fails E, bu
 
   guesses = @state.measure_guesses(multiply, edit @product_count, min(@state.guess_count(), left))
   prove guesses.count(found => found.is_converged) == 0
-  prove @state.basis.locked.count(found => found.is_converged) == @state.basis.locked.size
-  @pairs = in_order(@state.basis.locked, guesses, @state.request.end)
+  converged = @state.converged()
+  prove converged.count(found => found.is_converged) == converged.size
+  @pairs = in_order(converged, guesses, @state.request.end)
   @missing = @state.missing()
 }
 
@@ -126,7 +127,7 @@ pub fn Solution.set_tolerance(edit self, tolerance: F64) fails BadRequest {
 
   request.check_tolerance(tolerance)
   if tolerance < @tolerance {
-    pair.unmark_all_but(edit @pairs, @state.kept_at(tolerance))
+    pair.unmark_all_but(edit @pairs, @state.converged_at(tolerance))
     @missing = @state.request.count - @pairs.count(found => found.is_converged)
   }
 

@@ -60,6 +60,14 @@ pub fn Basis.can_grow(self) -> Bool {
 pub fn Basis.grow<E>(edit self, multiply: fn([F64], edit [F64]) fails E) {
   require @can_grow()
 
+  @set_next(@grow_active(multiply))
+}
+
+// The same, but it returns the next vector, for `set_next`. So it may fill the basis, which then
+// has to be restarted first.
+pub fn Basis.grow_active<E>(edit self, multiply: fn([F64], edit [F64]) fails E) -> List<F64>? {
+  require not @is_full()
+
   if @next is none {
     var drawn = List.filled(@dimension, 0.0)
     @add_noise(edit drawn)
@@ -76,11 +84,10 @@ pub fn Basis.grow<E>(edit self, multiply: fn([F64], edit [F64]) fails E) {
   @projection.push(row)
   @coupling = List.filled(@active.size, 0.0)
 
-  if @locked.size + @active.size < @dimension {
-    remainder = orthonormalize(edit product, @locked, @active)
-    @coupling[@active.size - 1] = remainder
-    if remainder > 0.0 { @next = product }
-  }
+  if @locked.size + @active.size >= @dimension { return none }
+  remainder = orthonormalize(edit product, @locked, @active)
+  @coupling[@active.size - 1] = remainder
+  if remainder > 0.0 { product } else { none }
 }
 
 // They're in no particular order.

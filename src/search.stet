@@ -5,9 +5,11 @@
 // start. So the last pair is always found by a fresh search from a random vector. If that turns up
 // something better than a locked pair, the worse one is unlocked, and the last place is searched
 // for again. Looking for one pair more than was asked would do as well, but that pair may lie in a
-// cluster that takes far longer than the wanted ones.
+// cluster that takes far longer than the wanted ones. lookout.stet then guards against a random
+// vector that had almost none of the best value.
 
 import ./basis { Basis, Ritz }
+import ./lookout { Lookout }
 import ./pair { Pair }
 import ./request { Request }
 import ./vectors
@@ -32,8 +34,8 @@ const most_close_reviews = 500
 pub type Search {
   pub readonly request: Request,
   pub readonly basis: Basis,
-  // How many steps have succeeded. The count of products is kept out of the search's reach, since
-  // pauses and failures add to that.
+  // How many steps have succeeded, apart from the lookout's. The count of products is kept out of
+  // the search's reach, since pauses and failures add to that.
   steps: Int = 0,
   // How many of the first active vectors look converged, and are waiting to be measured.
   candidates: Size = 0,
@@ -54,6 +56,10 @@ pub type Search {
   // How extreme the missing pairs are known to be, from approximations that a polish threw away.
   vouched_for: F64 = -F64.infinity(),
   has_changed_tolerance: Bool = false,
+  // How many steps had been taken when a tighter tolerance last sent it back before the last pair.
+  reopened_at: Int = 0,
+  // It only counts while all the pairs are locked.
+  lookout: Lookout = Lookout.over(),
 }
   claim @basis.limit <= (@request.basis_limit else (2 * @request.count + 20))
   claim @basis.locked.size <= @request.count
@@ -87,14 +93,28 @@ pub fn Search.new(start: [F64], request: Request) -> Search {
   search
 }
 
-pub fn Search.missing(self) -> Int { @request.count - @basis.locked.size }
+pub fn Search.missing(self) -> Int {
+  if @vacancies() == 0 and not @lookout.is_over(@request.tolerance) { 1 } else { @vacancies() }
+}
+
+// How many more pairs have to be locked.
+fn Search.vacancies(self) -> Int { @request.count - @basis.locked.size }
+
+pub fn Search.converged(self) -> [Pair] { @basis.locked[..@request.count - @missing()] }
+
+// The pairs that would count as converged after `set_tolerance`.
+pub fn Search.converged_at(self, tolerance: F64) -> [Pair] {
+  kept = @kept_at(tolerance)
+  is_held_back = kept.size == @request.count and not @lookout.is_over(tolerance)
+  if is_held_back { kept[..kept.size - 1] } else { kept }
+}
 
 // How many pairs may be locked before the fresh search for the last one.
 fn Search.quota(self) -> Int {
   if @request.trusts_start { @request.count } else { @request.count - 1 }
 }
 
-fn Search.is_on_last_pair(self) -> Bool { @basis.locked.size == @quota() and @missing() > 0 }
+fn Search.is_on_last_pair(self) -> Bool { @basis.locked.size == @quota() and @vacancies() > 0 }
 
 fn Search.start_afresh(edit self) {
   @basis.start_afresh()
@@ -119,6 +139,7 @@ pub fn Search.step<E>(edit self, multiply: fn([F64], edit [F64]) fails E) {
   claim identical(@request, old @request)
   claim pair.are_measured(@basis.locked, old @basis.locked)
 
+  if @vacancies() == 0 { return @look_out(multiply) }
   if @candidates > 0 {
     measured = Pair.measure(multiply, @basis.straighten(@basis.active[0], []))
     @steps += 1
@@ -135,9 +156,53 @@ pub fn Search.step<E>(edit self, multiply: fn([F64], edit [F64]) fails E) {
   if not @basis.can_grow() or @basis.active.size >= @review_at { @review() }
 }
 
+// Takes a step of the lookout. A Ritz value carries the projection's errors, so a rival that seems
+// to lead at the end is measured.
+fn Search.look_out<E>(edit self, multiply: fn([F64], edit [F64]) fails E) {
+  require @vacancies() == 0
+
+  claim pair.apply.calls.size == 1
+  claim identical(@request, old @request)
+  claim every finished in @basis.locked { finished.is_among(old @basis.locked) }
+
+  if @lookout.needs_steps(@request.tolerance) {
+    next = @basis.grow_active(multiply)
+    is_last = @lookout.count_step(added: 1, calls: 1)
+    if is_last or @basis.is_full() or @basis.active.size >= @review_at { @review_lookout() }
+    return @basis.set_next(next)
+  }
+
+  rival = Pair.measure(multiply, @basis.straighten(@basis.vector_of(@ranked()[0]), []))
+  @judge_rival(rival.value)
+}
+
+// If the rival does lead, the search for the last pair goes on from the lookout's vectors.
+fn Search.judge_rival(edit self, value: F64) {
+  claim every finished in @basis.locked { finished.is_among(old @basis.locked) }
+
+  @lookout.set_lead(@lead_of(value))
+  if @lookout.has_rival(@request.tolerance) {
+    @basis.unlock(@request.count - 1)
+    @review_at = 0
+  }
+}
+
+fn Search.review_lookout(edit self) {
+  ranked = @ranked()
+  @lookout.narrow_doubt(@basis, ranked)
+  @lookout.set_lead(@lead_of(ranked[0].value))
+  if @basis.is_full() { @restart(ranked, needed: 1) }
+  @schedule_review()
+}
+
+// How much more extreme a value is than the last pair.
+fn Search.lead_of(self, value: F64) -> F64 {
+  @request.end.extremity(value - @basis.locked[@request.count - 1].value)
+}
+
 // The locked pairs that `set_tolerance` would keep. Those after one that's unlocked go with it, so
 // that the fresh search still comes last.
-pub fn Search.kept_at(self, tolerance: F64) -> [Pair] {
+fn Search.kept_at(self, tolerance: F64) -> [Pair] {
   locked = @basis.locked[..]
   if tolerance >= @request.tolerance { return locked }
 
@@ -191,7 +256,8 @@ fn Search.tighten(edit self, tolerance: F64) {
   kept = @kept_at(tolerance).size
   threshold = locking_threshold(Request { ..@request, tolerance })
   if kept < @basis.locked.size {
-    blend = @basis.unlock_from(kept, @ranked()[..@guess_count()], threshold, ritz => ritz.estimate)
+    if kept + 1 < @request.count { @reopened_at = @steps }
+    blend = @basis.unlock_from(kept, @ranked()[..@wanted_count()], threshold, ritz => ritz.estimate)
     @basis.start_from(@basis.straighten(blend, []))
     @candidates = 0
     @polished_from = F64.infinity()
@@ -202,7 +268,12 @@ fn Search.tighten(edit self, tolerance: F64) {
 }
 
 // How many of the missing pairs have an approximation.
-pub fn Search.guess_count(self) -> Int { min(@missing(), @basis.active.size) }
+pub fn Search.guess_count(self) -> Int {
+  if @vacancies() == 0 { @missing() } else { @wanted_count() }
+}
+
+// How many of the Ritz pairs are wanted for locking.
+fn Search.wanted_count(self) -> Int { min(@vacancies(), @basis.active.size) }
 
 // Measures the best few approximations, with one product each. It only reads the search, so a pause
 // can't change the outcome.
@@ -220,12 +291,19 @@ pub fn Search.measure_guesses<E>(
     every guess in result { not guess.is_converged and pair.was_measured(guess) }
   }
 
+  ranked = @ranked()
   var guesses = List<Pair>()
-  for done, ritz in @ranked()[..count] {
+  for done in 0..count {
     invariant guesses.size == done and pair.apply.calls.size == done
 
+    vector = if @vacancies() == 0 {
+      copy @basis.locked[@request.count - 1].vector
+    } else {
+      @basis.straighten(@basis.vector_of(ranked[done]), guesses)
+    }
+
     products += 1
-    guesses.push(Pair.measure(multiply, @basis.straighten(@basis.vector_of(ritz), guesses)))
+    guesses.push(Pair.measure(multiply, vector))
   }
 
   guesses
@@ -255,13 +333,13 @@ fn Search.review(edit self) {
   @candidates = ranked[..lockable].find_where(ritz => ritz.estimate > threshold) else lockable
   @break_stall(ranked[0])
 
-  if @candidates > 0 or not @basis.can_grow() {
-    needed = @guess_count()
-    @basis.restart(ranked[..needed + (ranked.size - needed) * kept_tenths[@turn] / 10])
-    @turn = (@turn + 1) % kept_tenths.size
-  }
-
+  if @candidates > 0 or not @basis.can_grow() { @restart(ranked, @wanted_count()) }
   @schedule_review()
+}
+
+fn Search.restart(edit self, ranked: [Ritz], needed: Int) {
+  @basis.restart(ranked[..needed + (ranked.size - needed) * kept_tenths[@turn] / 10])
+  @turn = (@turn + 1) % kept_tenths.size
 }
 
 // A large count can put the locking threshold below rounding, where a repeated value's estimate may
@@ -276,7 +354,7 @@ fn Search.break_stall(edit self, best: Ritz) {
 fn Search.rounding(self) -> F64 { 100.0 * F64.epsilon() * F64(@steps) * @magnitude }
 
 fn Search.schedule_review(edit self) {
-  @review_at = @basis.active.size * 5 / 4 + @missing() + review_interval
+  @review_at = @basis.active.size * 5 / 4 + @vacancies() + review_interval
 }
 
 // Values this close are tied. Without it, copies of one value could displace each other forever.
@@ -312,7 +390,7 @@ internal fn locking_threshold(request: Request) -> F64 {
 }
 
 fn Search.try_to_lock(edit self, take measured: Pair) {
-  require @missing() > 0
+  require @vacancies() > 0
 
   claim every found in @basis.locked {
     found.is_among(old @basis.locked)
@@ -337,6 +415,9 @@ fn Search.try_to_lock(edit self, take measured: Pair) {
   @polished_from = F64.infinity()
   @candidates -= 1
   if @is_on_last_pair() { @start_afresh() }
+  if @vacancies() == 0 and not @request.trusts_start {
+    @lookout = Lookout.new([finished.value], estimate, @steps - @reopened_at)
+  }
 }
 
 // A tolerance that was out of reach leads to polishes, which leave only rounding errors of the rest
@@ -351,7 +432,7 @@ fn Search.has_lost_better_than(self, value: F64) -> Bool {
 // A candidate's estimate is too hopeful when rounding errors have built up over many restarts.
 // Starting again from it alone sheds them in a few steps, but throws away the other approximations.
 fn Search.polish(edit self, residual: F64) {
-  if @ranked().get(@missing() - 1) is some(last) {
+  if @ranked().get(@vacancies() - 1) is some(last) {
     @vouched_for = max(@vouched_for, @request.end.extremity(last.value))
   }
 

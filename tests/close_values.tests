@@ -44,3 +44,66 @@ test "the best value is found though the fresh start has almost none of it" (end
 
   expect solution.missing == 0 and solution.pairs[0].value.is_near(sign, tolerance)
 }
+
+data Unplugged {}
+
+// The lookout is what finds the right value here.
+test "a pause or a failure at every step of the lookout changes nothing" {
+  matrix = close_pair(378)
+  ones = List.filled(378, 1.0)
+  request = Request { count: 1, end: :smallest, tolerance: 1e-5 }
+  var solution = matrix.find(ones, request, budget: 0)
+  while solution.missing > 0 {
+    expect solution.resume((_, edit _y) => fail Unplugged {}, 10) fails Unplugged {}
+    matrix.resume(edit solution, 2)
+    matrix.expect_honest(request, solution)
+  }
+
+  expect solution.pairs == matrix.find(ones, request).pairs
+}
+
+test "a tighter tolerance at any pause is guarded as well as a new search" {
+  set_time_limit(120s)
+  matrix = close_pair(378)
+  tight = Request { count: 1, end: :smallest, tolerance: 1e-5 }
+  loose = Request { ..tight, tolerance: each(1e-2, 2e-5) }
+  var paused = matrix.find(List.filled(378, 1.0), loose, budget: 0)
+  while paused.missing > 0 {
+    matrix.resume(edit paused, 5)
+    var solution = copy paused
+    solution.set_tolerance(tight.tolerance)
+    matrix.expect_honest(tight, solution)
+    matrix.resume(edit solution)
+    matrix.expect_solved(tight, solution)
+  }
+}
+
+// A basis this small could never tell these values apart, and it doesn't have to.
+test "among near ties, the lookout adds less than half to a search" (seed: u32) {
+  var rng = random.new(seed)
+  width = 1e-7 * (0.1).powi(rng.below(4))
+  ties = List.filled_by(10, _ => 1.0 + width * rng.float())
+  matrix = Matrix.diagonal(ties + List.filled_by(30, _ => 1.2 + rng.float()))
+  count = 1 + rng.below(3)
+  request = Request {
+    count,
+    end: :smallest,
+    tolerance: 1e-6,
+    basis_limit: count + 2 + rng.below(4),
+  }
+
+  var multiplied = List<List<F64>>()
+  solution = lanczos.find(
+    (x, edit y) => {
+      multiplied.push(x)
+      matrix.multiply(x, edit y)
+    },
+    random_vector(40, seed),
+    request,
+    20_000,
+  )
+
+  matrix.expect_solved(request, solution)
+  last_measured = multiplied.find_last_where(x => solution.pairs.any(pair => pair.vector == x))
+  expect last_measured is some(at) and 2 * solution.products() <= 3 * (at + 1)
+}
