@@ -48,6 +48,20 @@ pub fn Structure.diagonal(values: [F64], masses: [F64]) -> Structure {
   made
 }
 
+// Unit masses, with a heavy one midway between the first two rows. The first value's mode, along
+// (1, -1, 0, ...), leaves that one still, so it's light though its rows are heavy.
+pub fn Structure.coupled(values: [F64], coupling: F64) -> Structure {
+  var made = Structure.empty(values.size, values)
+  together = values[1] * (2.0 * coupling + 1.0)
+  for i in 0..2 {
+    made.add(i, i, (together + values[0]) / 2.0, coupling + 1.0)
+    made.add(i, 1 - i, (together - values[0]) / 2.0, coupling)
+  }
+
+  for i in 2..values.size { made.add(i, i, values[i], 1.0) }
+  made
+}
+
 pub fn Structure.rod(size: Size) -> Structure {
   values = List.filled_by(size, k => rod_value(pi * F64(k + 1) / F64(size + 1)))
   var made = Structure.empty(size, values)
