@@ -1,6 +1,8 @@
 // A mode that has almost no part of the fresh search's random start, behind a close neighbor.
+// test/modes_passed_over.stet counts how often that goes wrong by chance.
 
 import lanczos { ModeRequest }
+import random
 import ./structures { Structure, expect_values }
 
 const nearest = ModeRequest { count: 1, target: 0.0, tolerance: 1e-3 }
@@ -28,5 +30,24 @@ test "a tighter tolerance finds the mode that a heavy one hid" {
   tight = uneven(55).posed(ModeRequest { ..nearest, tolerance: 1e-6 })
   modes.set_tolerance(1e-6)
   tight.resume(edit modes, tight.find().calls().total())
+  tight.expect_solved(modes)
+}
+
+// A trusted start has no lookout, so this rests on what the change of tolerance takes back.
+test "whatever the masses, a tighter tolerance does as well as a new search" (seed: u32) {
+  var rng = random.new(seed)
+  size = 40 + rng.below(60)
+  heavy = (10.0).powi(2 + rng.below(7))
+  values = [10.0, 10.0001] + List.filled_by(size - 2, i => F64(11 + i))
+  structure =
+    Structure.diagonal(values, List.filled_by(size, i => if i == 1 { heavy } else { 1.0 }))
+  start = [0.01 + 0.02 * rng.float(), 1.0 / heavy.sqrt()] + List.filled(size - 2, 1.0)
+  loose = ModeRequest { ..nearest, trusts_start: true }
+  tight = structure.posed(ModeRequest { ..loose, tolerance: 1e-6 })
+  tight.expect_solved(tight.find_from(start))
+
+  var modes = structure.posed(loose).find_from(start)
+  modes.set_tolerance(1e-6)
+  tight.resume(edit modes, 20_000)
   tight.expect_solved(modes)
 }
