@@ -123,8 +123,9 @@ fn Modes.advance<E>(edit self, functions: fn(Function, [F64], edit [F64]) fails 
 
   guesses = @state.measure_guesses(functions, min(@state.guess_count(), @steps_until(limit)))
   prove guesses.count(found => found.is_converged) == 0
-  prove @state.basis.locked.count(found => found.is_converged) == @state.basis.locked.size
-  @pairs = in_order(@state.basis.locked, guesses, :smallest)
+  converged = @state.converged()
+  prove converged.count(found => found.is_converged) == converged.size
+  @pairs = in_order(converged, guesses, :smallest)
   @missing = @state.missing()
 }
 
@@ -142,7 +143,7 @@ pub fn Modes.set_tolerance(edit self, tolerance: F64) fails BadRequest {
 
   request.check_tolerance(tolerance)
   if tolerance < @tolerance {
-    pair.unmark_all_but(edit @pairs, @state.kept_at(tolerance))
+    pair.unmark_all_but(edit @pairs, @state.converged_at(tolerance))
     @missing = @state.request.count - @pairs.count(found => found.is_converged)
   }
 

@@ -137,10 +137,11 @@ test "any steps leave the basis perpendicular through M" (
       :start_afresh => if not basis.is_full() { basis.start_from(none) }
       :start_from_first => if basis.active.first() is some(first) { basis.start_from(first) }
       :lock => if basis.active.first() is some(first) {
-        measured = basis.refine(
+        measured = refine(
           (function, x, edit y) => divide_or_weigh(values, masses, function, x, edit y),
           edit calls,
           first,
+          basis.locked,
           [],
         )
 
@@ -171,10 +172,11 @@ test "a refined Ritz pair's residual follows from its estimate" {
   }
 
   ritz = basis.ritz_pairs().max_by(ritz => ritz.value) else panic("it has grown")
-  measured = basis.refine(
+  measured = refine(
     (function, x, edit y) => divide_or_weigh(values, masses, function, x, edit y),
     edit calls,
     basis.vector_of(ritz),
+    [],
     [],
   ) else panic("the solver is right")
 

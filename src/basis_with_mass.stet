@@ -105,13 +105,13 @@ pub fn Basis.part_ratio(self, ritz_pairs: [Ritz], value: F64, at: Size) -> F64 {
 // Applies A to a Ritz pair's vector, and measures the result. The vector itself still has traces
 // of the highest modes, which A hardly sees but which K magnifies far past any tolerance.
 //
-// The result is perpendicular to the locked pairs, and to the guesses that go out with it. It's
+// The result is perpendicular to the converged pairs, and to the guesses that go out with it. It's
 // none if that leaves nothing of it.
-pub fn Basis.refine<E>(
-  self,
+pub fn refine<E>(
   functions: fn(Function, [F64], edit [F64]) fails E,
   edit calls: Calls,
   vector: [F64],
+  converged: [Pair],
   guesses: [Pair],
 ) -> MeasuredMode? {
   claim structure.apply.calls.size <= most_calls
@@ -124,7 +124,7 @@ pub fn Basis.refine<E>(
   var solution = structure.apply(functions, edit calls, :solver, weighed)
 
   // A second pass is seldom needed, but it gives a measurement a price that a budget can plan for.
-  others = vectors_of(@locked) + vectors_of(guesses)
+  others = vectors_of(converged) + vectors_of(guesses)
   if separate(functions, edit calls, edit solution, others, least_passes: 2) == 0.0 { return none }
   Pair.measure_mode(functions, edit calls, solution)
 }

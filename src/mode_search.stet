@@ -5,9 +5,10 @@
 //
 // The wanted values lie at both ends of A's spectrum, and converging at one end says nothing about
 // the other, where a crowd of values may still hide a nearer one. So the last pair isn't locked
-// until the other side of the target has been ruled out.
+// until the other side of the target has been ruled out, and the lookout watches both sides.
 
 import ./basis { Basis, Ritz }
+import ./lookout { Lookout }
 import ./pair { MeasuredMode, Pair }
 import ./request { ModeRequest, Request }
 import ./search
@@ -24,6 +25,9 @@ const negligible_doubt = 1e-10
 
 // Restarts can't shrink a mode's part by more than this, since rounding errors put it back.
 const greatest_doubt = 1e16
+
+// One solve and two calls of M.
+const usual_step_calls = 3
 
 type Side = below | above
 
@@ -67,6 +71,13 @@ pub type ModeSearch {
   is_guarded: Bool,
   // Whether the noise depends on the structure yet.
   is_reseeded: Bool = false,
+  // How many steps had been taken when a tighter tolerance last sent it back before the last pair.
+  reopened_at: Int = 0,
+  // It only counts while all the pairs are locked.
+  lookout: Lookout = Lookout.over(),
+  // How far from the target the last pair's Ritz value put it. Rivals share most of that one's
+  // error.
+  last_distance: F64 = 0.0,
 }
   claim @basis.limit <= (@request.basis_limit else (2 * @request.count + 20))
   claim @basis.locked.size <= @request.count
@@ -99,9 +110,23 @@ pub fn ModeSearch.new(start: [F64], request: ModeRequest) -> ModeSearch {
   made
 }
 
-pub fn ModeSearch.missing(self) -> Int { @request.count - @basis.locked.size }
+pub fn ModeSearch.missing(self) -> Int {
+  if @vacancies() == 0 and not @lookout.is_over(@request.tolerance) { 1 } else { @vacancies() }
+}
 
-fn ModeSearch.is_on_fresh_search(self) -> Bool { @is_guarded and @missing() == 1 }
+// How many more pairs have to be locked.
+fn ModeSearch.vacancies(self) -> Int { @request.count - @basis.locked.size }
+
+pub fn ModeSearch.converged(self) -> [Pair] { @basis.locked[..@request.count - @missing()] }
+
+// The pairs that would count as converged after `set_tolerance`.
+pub fn ModeSearch.converged_at(self, tolerance: F64) -> [Pair] {
+  kept = @kept_at(tolerance)
+  is_held_back = kept.size == @request.count and not @lookout.is_over(tolerance)
+  if is_held_back { kept[..kept.size - 1] } else { kept }
+}
+
+fn ModeSearch.is_on_fresh_search(self) -> Bool { @is_guarded and @vacancies() == 1 }
 
 fn ModeSearch.start_afresh(edit self) {
   @basis.start_from(none)
@@ -127,8 +152,9 @@ pub fn ModeSearch.step<E>(edit self, functions: fn(Function, [F64], edit [F64]) 
   claim identical(@request, old @request)
   claim pair.are_measured_as_modes(@basis.locked, old @basis.locked)
 
+  if @vacancies() == 0 { return @look_out(functions) }
   if @candidates > 0 {
-    return @try_to_lock(@basis.refine(functions, edit @calls, @basis.active[0], []))
+    return @try_to_lock(basis.refine(functions, edit @calls, @basis.active[0], @basis.locked, []))
   }
 
   if not @is_reseeded and @is_on_fresh_search() and not @basis.active.is_empty() { @reseed() }
@@ -144,8 +170,54 @@ pub fn ModeSearch.step<E>(edit self, functions: fn(Function, [F64], edit [F64]) 
   @basis.set_next(next)
 }
 
+// Takes a step of the lookout. A Ritz value carries the solver's errors, so a rival that seems to
+// lead at the end is measured.
+fn ModeSearch.look_out<E>(edit self, functions: fn(Function, [F64], edit [F64]) fails E) {
+  require @vacancies() == 0
+
+  claim structure.apply.calls.size <= basis.most_calls
+  claim @calls.has_counted_since(old @calls)
+  claim identical(@request, old @request)
+  claim every finished in @basis.locked { finished.is_among(old @basis.locked) }
+
+  if @lookout.needs_steps(@request.tolerance) {
+    (size_before, calls_before) = (@basis.active.size, @calls.total())
+    next = @basis.grow_with_mass(functions, edit @calls)
+    is_last = @lookout.count_step(@basis.active.size - size_before, @calls.total() - calls_before)
+    if is_last or @basis.is_full() or @basis.active.size >= @review_at { @review_lookout() }
+    return @basis.set_next(next)
+  }
+
+  vector = @basis.vector_of(@ranked()[0])
+  rival = basis.refine(functions, edit @calls, vector, @basis.locked, [])
+    else return @lookout.set_lead(0.0)
+
+  @judge_rival(rival.pair.value)
+}
+
+// If the rival does lead, the search for the last pair goes on from the lookout's vectors.
+fn ModeSearch.judge_rival(edit self, value: F64) {
+  claim every finished in @basis.locked { finished.is_among(old @basis.locked) }
+
+  last = @request.count - 1
+  @lookout.set_lead(@request.distance(@basis.locked[last].value) - @request.distance(value))
+  if @lookout.has_rival(@request.tolerance) {
+    @basis.unlock(last)
+    @review_at = 0
+  }
+}
+
+fn ModeSearch.review_lookout(edit self) {
+  ranked = @ranked()
+  best = ranked.first() else return
+  @lookout.narrow_doubt(@basis, ranked)
+  @lookout.set_lead(@last_distance - 1.0 / best.value.abs())
+  if @basis.is_full() { @restart(ranked[..@kept_count(needed: 1)]) }
+  @schedule_review()
+}
+
 // The locked pairs that `set_tolerance` would keep, as in search.stet.
-pub fn ModeSearch.kept_at(self, tolerance: F64) -> [Pair] {
+fn ModeSearch.kept_at(self, tolerance: F64) -> [Pair] {
   locked = @basis.locked[..]
   if tolerance >= @request.tolerance { return locked }
 
@@ -191,7 +263,9 @@ fn ModeSearch.tighten(edit self, tolerance: F64) {
   }
 
   if kept < @basis.locked.size {
-    guesses = if @missing() > 0 or has_loose_rival { @contenders() } else { List<Ritz>() }
+    if kept + 1 < @request.count { @reopened_at = @steps }
+    has_contenders = @vacancies() > 0 or has_loose_rival or @lookout.has_rival(tolerance)
+    guesses = if has_contenders { @contenders() } else { List<Ritz>() }
     @basis.start_from(@basis.unlock_from(kept, guesses, threshold, likely_residual))
     @candidates = 0
     @polished_from = F64.infinity()
@@ -207,7 +281,12 @@ fn ModeSearch.tighten(edit self, tolerance: F64) {
 }
 
 // How many of the missing pairs have an approximation.
-pub fn ModeSearch.guess_count(self) -> Int { min(@missing(), @basis.active.size) }
+pub fn ModeSearch.guess_count(self) -> Int {
+  if @vacancies() == 0 { @missing() } else { @wanted_count() }
+}
+
+// How many of the Ritz pairs are wanted for locking.
+fn ModeSearch.wanted_count(self) -> Int { min(@vacancies(), @basis.active.size) }
 
 // Measures the best few approximations, with up to `most_calls` calls each. A wrong solver may
 // leave nothing of one to measure. The search goes on unaffected.
@@ -227,12 +306,20 @@ pub fn ModeSearch.measure_guesses<E>(
 
   claim identical(self, ModeSearch { ..old self, calls: @calls })
 
+  ranked = @ranked()
+  converged = @basis.locked[..@converged().size]
   var guesses = List<Pair>()
-  for done, ritz in @ranked()[..count] {
+  for done in 0..count {
     invariant guesses.size <= done and structure.apply.calls.size <= basis.most_calls * done
     invariant @calls.has_counted_since(old @calls)
 
-    measured = @basis.refine(functions, edit @calls, @basis.vector_of(ritz), guesses) else continue
+    vector = if @vacancies() == 0 {
+      copy @basis.locked[@request.count - 1].vector
+    } else {
+      @basis.vector_of(ranked[done])
+    }
+
+    measured = basis.refine(functions, edit @calls, vector, converged, guesses) else continue
     guesses.push(measured.pair)
   }
 
@@ -247,10 +334,10 @@ fn ModeSearch.ranked(self) -> List<Ritz> {
 // The Ritz pairs for the missing places, and the best one on each side of the target.
 fn ModeSearch.contenders(self) -> List<Ritz> {
   ranked = @ranked()
-  var chosen = copy ranked[..@guess_count()]
+  var chosen = copy ranked[..@wanted_count()]
   for side in Side.all {
     best = ranked.find_where(ritz => ritz.value * side.sign() > 0.0) else continue
-    if best >= @guess_count() { chosen.push(ranked[best]) }
+    if best >= @wanted_count() { chosen.push(ranked[best]) }
   }
 
   chosen
@@ -263,18 +350,24 @@ fn ModeSearch.review(edit self) {
   var ranked = @ranked()
   @unlock_outranked(ranked.map(ritz => clear_lead / ritz.value.abs()), @request.tolerance)
 
-  needed = @guess_count()
+  needed = @wanted_count()
   @candidates = ranked[..needed].find_where(ritz => not @looks_converged(ritz)) else needed
-  if @is_guarded and @missing() > 1 { @candidates = min(@candidates, @missing() - 1) }
+  if @is_guarded and @vacancies() > 1 { @candidates = min(@candidates, @vacancies() - 1) }
 
-  var kept = needed + (ranked.size - needed) * search.kept_tenths[@turn] / 10
+  var kept = @kept_count(needed)
   if @watch_other_side(edit ranked, needed) { kept = max(kept, needed + 1) }
-  if @candidates > 0 or @basis.is_full() {
-    @basis.restart(ranked[..kept])
-    @turn = (@turn + 1) % search.kept_tenths.size
-  }
-
+  if @candidates > 0 or @basis.is_full() { @restart(ranked[..kept]) }
   @schedule_review()
+}
+
+// How many Ritz pairs the next restart keeps.
+fn ModeSearch.kept_count(self, needed: Int) -> Int {
+  needed + (@basis.active.size - needed) * search.kept_tenths[@turn] / 10
+}
+
+fn ModeSearch.restart(edit self, kept: [Ritz]) {
+  @basis.restart(kept)
+  @turn = (@turn + 1) % search.kept_tenths.size
 }
 
 // Holds the last pair back for as long as the side opposite it is in doubt.
@@ -288,7 +381,7 @@ fn ModeSearch.watch_other_side(edit self, edit ranked: List<Ritz>, needed: Size)
 
   rival = ranked[needed..].find_where(ritz => ritz.value * other.sign() > 0.0)
   if rival is some(at) { ranked.insert(needed, ranked.remove(needed + at)) }
-  if @candidates == @missing() {
+  if @candidates == @vacancies() {
     if rival is not none and @looks_converged(ranked[needed]) {
       @doubts[Int(other)] = 0.0
       @rival_residual = max(@rival_residual, likely_residual(ranked[needed]))
@@ -326,7 +419,7 @@ fn likely_residual(ritz: Ritz) -> F64 { ritz.estimate / ritz.value.abs() / ritz.
 
 fn ModeSearch.schedule_review(edit self) {
   @unreviewed = 0
-  @review_at = @basis.active.size * 5 / 4 + @missing() + search.review_interval
+  @review_at = @basis.active.size * 5 / 4 + @vacancies() + search.review_interval
 }
 
 // A locked pair that enough rivals beat, by more than the margin, can't stay ahead of the last
@@ -334,7 +427,7 @@ fn ModeSearch.schedule_review(edit self) {
 fn ModeSearch.unlock_outranked(edit self, rivals: [F64], margin: F64) {
   claim identical(@request, old @request) and @basis.locked.size <= old @basis.locked.size
   claim every finished in @basis.locked { finished.is_among(old @basis.locked) }
-  claim if @missing() == 1 {
+  claim if @vacancies() == 1 {
     every finished in @basis.locked {
       every rival in rivals { not (rival < @request.distance(finished.value) - margin) }
     }
@@ -345,14 +438,14 @@ fn ModeSearch.unlock_outranked(edit self, rivals: [F64], margin: F64) {
     decreases @basis.locked.size
 
     bar = wanted.distance(@basis.locked[worst].value) - margin
-    if rivals.count(rival => rival < bar) < @missing() { return }
+    if rivals.count(rival => rival < bar) < @vacancies() { return }
     @basis.unlock(worst)
     @is_guarded = true
   }
 }
 
 fn ModeSearch.try_to_lock(edit self, take refined: MeasuredMode?) {
-  require @missing() > 0
+  require @vacancies() > 0
 
   claim every found in @basis.locked {
     found.is_among(old @basis.locked)
@@ -373,7 +466,8 @@ fn ModeSearch.try_to_lock(edit self, take refined: MeasuredMode?) {
     return
   }
 
-  estimate = likely_residual(@basis.first_ritz())
+  ritz = @basis.first_ritz()
+  estimate = likely_residual(ritz)
   if @is_worth_polishing(measured.residual, estimate) { return @polish(measured) }
   finished = measured.converged(@request.tolerance) else {
     @candidates = 0
@@ -386,6 +480,16 @@ fn ModeSearch.try_to_lock(edit self, take refined: MeasuredMode?) {
   @polished_from = F64.infinity()
   @candidates -= 1
   if @is_on_fresh_search() { @start_afresh() }
+  if @vacancies() == 0 and @is_guarded { @post_lookout(ritz) }
+}
+
+// A mode may hide behind the last pair, or behind the best one on the target's other side. If the
+// basis is full just after a restart, it spans the whole space, and nothing can hide.
+fn ModeSearch.post_lookout(edit self, last: Ritz) {
+  estimate = if @basis.is_full() { 0.0 } else { max(likely_residual(last), @rival_residual) }
+  @lookout =
+    Lookout.new([last.value, -last.value], estimate, usual_step_calls * (@steps - @reopened_at))
+  @last_distance = 1.0 / last.value.abs()
 }
 
 // A candidate's estimate is too hopeful when the projection has errors, from many restarts or from

@@ -51,3 +51,36 @@ test "whatever the masses, a tighter tolerance does as well as a new search" (se
   tight.resume(edit modes, 20_000)
   tight.expect_solved(modes)
 }
+
+// The side below the target looks settled once -100.1 has converged.
+test "a light mode isn't passed over on the other side of the target" {
+  set_time_limit(120s)
+  values = [-100.0, 200.0, -100.1, 100.0999] + List.filled_by(each(50..100), i => F64(101 + i))
+  problem = Structure.coupled(values, 5000.0).posed(nearest)
+  var modes = problem.structure.posed(ModeRequest { ..nearest, tolerance: each(1e-3, 0.2) }).find()
+  modes.set_tolerance(1e-3)
+  problem.resume(edit modes, 20_000)
+  expect modes.missing == 0
+  expect_values(modes.pairs, [-100.0], 1e-3)
+}
+
+data Unplugged {}
+
+// The lookout is what finds the right mode here.
+test "a pause or a failure at every step of the lookout changes no mode" {
+  problem = coupled(99).posed(nearest)
+  budget = each(6, 12)
+  var modes = problem.find(budget: 12)
+  while modes.missing > 0 {
+    problem.resume_with(
+      edit modes,
+      6,
+      :solver,
+      (_, edit _y) => fail Unplugged {},
+    ) catch Unplugged(_) {}
+    problem.resume(edit modes, budget)
+    expect modes.missing == 1 - modes.pairs.count(pair => pair.is_converged)
+  }
+
+  expect modes.pairs == problem.find().pairs
+}
