@@ -225,8 +225,11 @@ fn ModeSearch.kept_at(self, tolerance: F64) -> [Pair] {
   kept = search.count_lockable(wanted, locked, @basis.estimates, magnitude: 0.0)
   if kept < wanted.count { return locked[..kept] }
 
+  // It's the estimate that rules out a hidden mode. A heavy pair's residual hardly shows a light
+  // one.
   last = locked[kept - 1]
-  is_settled = max(last.residual, @rival_residual) <= search.locking_threshold(wanted)
+  estimate = max(@basis.estimates[kept - 1], @rival_residual)
+  is_settled = max(last.residual, estimate) <= search.locking_threshold(wanted)
     and not locked.any(finished => {
       @request.distance(last.value) < @request.distance(finished.value) - search.tie_margin(wanted)
     })
