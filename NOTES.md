@@ -1,7 +1,9 @@
 # Notes
 
 ## Open questions about the spec
-None.
+A search may take half as many calls again to guard against overlooked values. Does that include
+converging a better value that the guard turns up? I took it that it doesn't, since a wrong answer
+is worse. Such a search takes about twice the calls that the wrong answer took.
 
 ## Rules that must always hold
 These hold for both searches: for the extreme pairs, and for the modes near a target. The tolerance
@@ -16,10 +18,11 @@ is the one that I gave last.
    length 1 and are perpendicular. Modes come lowest value first, have unit mass, and are
    perpendicular through M.
 5. When nothing is missing, I have the extreme pairs, or with a right solver the modes nearest the
-   target on either side, even if a value is repeated or my starting vector was a poor one. One
-   fresh search guards this, so near ties are its limit: a value may be passed over if it's within a
-   few tolerances of one that's returned, or within the square root of m tolerances of a cluster of
-   m values.
+   target on either side, even if a value is repeated or my starting vector was a poor one. A
+   random search guards this, so its limit is a chance and not a fixed distance. In README.md's
+   trials, a value that was 10 tolerances better was passed over at most 6 times in 1,000, and one
+   that was 100 or 1,000 better never was. It's likeliest for a light mode in rows that a heavy mass
+   couples. Uneven masses in a diagonal M make little difference. A trusted start has no guard.
 6. Stopping and continuing loses no work, and gives the same pairs as one long run, to the last bit
    and at any tolerance. A pause costs only the calls that measure its approximations.
 7. Changing the tolerance never calls my functions.
@@ -31,7 +34,7 @@ is the one that I gave last.
   returns fewer than `count` pairs. A budget of 0 or 1 returns only the converged ones.
 - A pair is marked converged when it's locked, which is done from the end inward and, as far as
   rounding allows, well inside the tolerance. So an approximation can meet the tolerance and still
-  count as missing.
+  count as missing. The last pair also counts as missing until the lookout for a better one is over.
 - A search for modes keeps back 6 calls for each approximation, but never more than half of its
   budget. So a budget of 6 to 11 returns only the converged pairs, and one below 6 does nothing but
   drop the approximations.
@@ -42,11 +45,12 @@ is the one that I gave last.
 - With a count of 1, the only pair is the last one, so noise is added to the start at once, unless
   the start is trusted. For modes, noise takes the start's place.
 - Values that are within half of the tolerance of each other are tied, and either may be returned.
-  So are two modes whose distances from the target are that close.
+  So are two modes whose distances from the target are that close. The lookout only gives up the
+  last pair for a value that's better by a whole tolerance.
 - A tolerance that can't be reached isn't an error. The budget runs out, and the residuals of the
   approximations show how close it got.
-- A search acts on a new tolerance at the next `resume`, even one with a budget of 0. Until then, the
-  pairs that a tighter one put among the missing stay there, even if it's taken back.
+- A search acts on a new tolerance at the next `resume`, even one with a budget of 0. Until then,
+  the pairs that a tighter one put among the missing stay there, even if it's taken back.
 - After a change of tolerance, a search for the extreme pairs from a trusted start begins again from
   noise if it has lost a better value that it once saw.
 - Near the limit of rounding, the search sometimes starts again from its best approximation alone. A

@@ -76,11 +76,36 @@ still give way to a more extreme one.
 That search needs as many products from a good start as from a bad one. If you know that the values
 are distinct and that your start has a part along each wanted vector, set `trusts_start`.
 
-No method that only multiplies can be certain that nothing is hidden. A value is likeliest to be
-passed over if it's within a few tolerances of one that's returned, or within the square root of m
-tolerances of a cluster of m values. In trials where the wanted values were some 1 to 30 tolerances
-apart, about one search in 350 passed over one. So keep the tolerance well below the gaps that
-matter to you.
+### The chance that a value is passed over
+
+No method that only multiplies can be certain that nothing is hidden. If the random vector happens
+to have almost none of the best value's vector, a close neighbor converges in its place. So after
+the last pair converges, a lookout goes on searching for a better one. That adds less than half to a
+search's calls, unless it finds one, which then has to converge too. A trusted start skips it.
+
+**What remains is a chance, and not a fixed distance.** No gap is so wide that a value can't be
+passed over, but the chance falls about tenfold when the gap is ten times as many tolerances. So
+keep the tolerance well below the gaps that matter to you. This is how many searches passed over a
+value that was 10, 100 or 1,000 tolerances better:
+
+| Problem | Searches | 10 | 100 | 1,000 |
+|-|-:|-:|-:|-:|
+| The smallest of 1, 1.001, 2, 3, …, in each size | 1,500 | 1 | 0 | 0 |
+| The 4 largest of 1, 1.001, 2, 2.001, …, 18, from random starts | 30,000 | 0 | 0 | 0 |
+| A mode beside one with 1,000,000 times its mass, in a diagonal M | 1,000 | 0 | 0 | 0 |
+| The same, finished at 1e-3 and then tightened | 1,000 | 0 | 0 | 0 |
+| A light mode of two rows that M couples by 5,000 times its mass | 1,000 | 0 | 0 | 0 |
+| The same, by 500,000 times | 1,000 | 6 | 0 | 0 |
+
+test/passed_over.stet and test/modes_passed_over.stet make these counts. A 0 only means that the
+chance is too small for so many searches to show.
+
+**Coupled masses make it likelier.** A search for modes scales its random vector by each row's mass,
+which suits a diagonal M however uneven it is. But it has little of a light mode whose rows are
+heavy, as when a heavy mass sits between two light nodes that move against each other. Expect the
+chance to grow with the square root of the ratio of those masses. A basis limit near the least makes
+it likelier too, and so does a cluster of values that the basis has no room for. A trusted start has
+no guard at all, and for modes its parts are weighed by M, so all ones has little of a light mode.
 
 ## Memory and time
 
@@ -88,12 +113,16 @@ Besides the basis it holds one work vector, the vectors in `pairs` (two sets, as
 them), and a few square matrices with a row for each basis vector. Keep just `solution.pairs` to
 free the rest.
 
-It uses one core. With a million rows, test/million.stet finds 4 pairs with a limit of 16 in 115
+It uses one core. With a million rows, test/million.stet finds 4 pairs with a limit of 16 in 125
 products, 5 seconds and 145 MB. With a limit of 40, the package's own work is about 50 ms a product.
 
 If unwanted values lie close to the wanted ones, leave the basis room for all of them. Finding 3 of
-5 values that are 1e-4 apart takes about 45,000 products with a limit of 5, 500 with 6, and 44 with
+5 values that are 1e-4 apart takes about 50,000 products with a limit of 5, 500 with 6, and 50 with
 8. A tighter cluster that doesn't fit may never finish.
+
+The 400 smallest pairs of 2,000 masses on springs take about 3,100 products and 5 seconds, at any
+tolerance from 1e-12 down to 5e-14. With a large count, keep the tolerance above about 1e-14 times
+the largest magnitude of any eigenvalue. Nearer to rounding, each pair can cost a search of its own.
 
 ## Modes near a target
 
@@ -152,8 +181,10 @@ fn main() -> u8 {
 This rod's modes are at 0.98815236, 0.99512859, 1.00213414 and 1.00916907.
 
 A `ModeRequest` is a `Request` with a `target` in place of `end`. The basis limit, the guard against
-repeated values and poor starts, and its limit on near ties are all as above, by distance from the
-target. Before it finishes, the search also rules out a nearer mode on the target's other side.
+repeated values and poor starts, and
+[the chance that a value is passed over](#the-chance-that-a-value-is-passed-over) are all as above,
+by distance from the target. Before it finishes, the search also looks for a nearer mode on the
+target's other side.
 
 | `Modes` | Meaning |
 |-|-|
@@ -242,11 +273,12 @@ enough counts as missing until you resume.
 
 **A tighter one** may raise `missing` at once, even in a finished search. A converged pair that no
 longer meets it, or only just does, becomes an approximation again, and so do those that were found
-after it. So does the last pair, if it won a tie that the new tolerance may break. The search goes
-on from their vectors, but if a pair before the last was given up, it repeats the fresh search that
-guards against overlooked pairs. For the 3 smallest pairs of 1,000 masses on springs, going from
-1e-7 to 1e-9 takes two thirds of a new search's products, or about a quarter with a trusted start.
-A tighter tolerance that you take back before you resume costs no calls.
+after it. So does the last pair, if it won a tie that the new tolerance may break, or if a new
+search would have looked further for a better one. The search goes on from their vectors, but if a
+pair before the last was given up, it repeats the fresh search that guards against overlooked pairs.
+For the 3 smallest pairs of 1,000 masses on springs, going from 1e-7 to 1e-9 takes about two thirds
+of a new search's products, or a quarter with a trusted start. Among close values it can take more
+than a new search. A tighter tolerance that you take back before you resume costs no calls.
 
 The final pairs needn't match, to the last bit, those of a search that had the last tolerance all
 along.
@@ -271,8 +303,8 @@ Of `find`:
 - Your function is never called more often than the budget, and `products()` counts every call, even
   one that fails. A call that returns with pairs missing has spent all of its budget.
 - Unless the start is trusted, a search doesn't finish while the pair that it found last is more
-  extreme than an earlier one by over half of the tolerance. That this pair comes from a fresh search
-  is only tested.
+  extreme than an earlier one by over half of the tolerance. That this pair comes from a fresh
+  search is only tested, and so is the lookout that follows it.
 - Measuring the approximations at a pause changes nothing in the search, which can't see the count
   of products. The types ensure both. That a paused search ends with the same pairs as one long run
   is only tested.
@@ -321,6 +353,10 @@ runs the built package on a million. They check that:
 
 - the search converges, and to the extreme pairs, even if one is hidden from the start and is only a
   few tolerances better than its rival
+- the lookout finds a value that the fresh search's start has almost none of, and adds less than
+  half to a search among near ties
+- a large count costs about the same at any tolerance that's well above rounding and that its pairs
+  meet anyway
 - taking one search's pairs out of the operator hides nothing from the next search
 - a converged pair that nothing beats is kept, and a tolerance a little above rounding is reached
 - each residual matches one that's computed separately, and the vectors are perpendicular and of
@@ -334,7 +370,7 @@ For modes, they use rods, rings, beams, and diagonal structures whose masses spa
 magnitude. They check that:
 
 - the search finds the nearest modes, even if one is repeated, hidden from the start, very light,
-  tied across the target, or at the edge of a crowd on the other side
+  among coupled masses, tied across the target, or at the edge of a crowd on the other side
 - the vectors have unit mass and are perpendicular through M, even after thousands of restarts, or
   with a solver that answers at random
 - a budget of 6 makes progress, and no more than 5 calls are left unspent
@@ -345,7 +381,8 @@ magnitude. They check that:
 For a change of tolerance, in both searches, they check that:
 
 - after changes at any pauses, the search finishes with the extreme or nearest pairs
-- a tighter tolerance breaks a tie that a looser one allowed, even one across the target
+- a tighter tolerance breaks a tie that a looser one allowed, even one across the target, and finds
+  a light mode that a heavy one hid
 - going on takes fewer calls than a new search, on chains, a rod and the beam
 
 ## What's checked at run time

@@ -75,8 +75,8 @@ pub type ModeSearch {
   reopened_at: Int = 0,
   // It only counts while all the pairs are locked.
   lookout: Lookout = Lookout.over(),
-  // How far from the target the last pair's Ritz value put it. Rivals share most of that one's
-  // error.
+  // How far from the target the last pair's Ritz value put it. The lookout compares other Ritz
+  // values with this, and not with the measured value, since they share most of the solver's error.
   last_distance: F64 = 0.0,
 }
   claim @basis.limit <= (@request.basis_limit else (2 * @request.count + 20))
@@ -225,8 +225,7 @@ fn ModeSearch.kept_at(self, tolerance: F64) -> [Pair] {
   kept = search.count_lockable(wanted, locked, @basis.estimates, magnitude: 0.0)
   if kept < wanted.count { return locked[..kept] }
 
-  // It's the estimate that rules out a hidden mode. A heavy pair's residual hardly shows a light
-  // one.
+  // Only the estimate rules out a hidden mode. A heavy pair's residual hardly shows a light one.
   last = locked[kept - 1]
   estimate = max(@basis.estimates[kept - 1], @rival_residual)
   is_settled = max(last.residual, estimate) <= search.locking_threshold(wanted)

@@ -22,7 +22,7 @@ pub data Request {
   // count + 2, or the size of the starting vector. If it's none, it's 2 * count + 20.
   basis_limit: Int? = none,
   // Skips the search from a random vector that guards against overlooked pairs, which often saves
-  // a third of the products, and far more from a start that's nearly right. But copies of a
+  // half of the products, and far more from a start that's nearly right. But copies of a
   // repeated value, and vectors perpendicular to the start, may then be passed over without a sign.
   trusts_start: Bool = false,
 }
