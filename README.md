@@ -97,7 +97,7 @@ value that was 10, 100 or 1,000 tolerances better:
 | A light mode of two rows that M couples by 5,000 times its mass | 1,000 | 0 | 0 | 0 |
 | The same, by 500,000 times | 1,000 | 6 | 0 | 0 |
 
-test/passed_over.stet and test/modes_passed_over.stet make these counts. A 0 only means that the
+slow/passed_over.stet and test/modes_passed_over.stet make these counts. A 0 only means that the
 chance is too small for so many searches to show.
 
 **Coupled masses make it likelier.** A search for modes scales its random vector by each row's mass,

@@ -1,5 +1,5 @@
 // A value that has almost no part of the fresh search's random start, behind a close neighbor.
-// test/passed_over.stet counts how often that goes wrong by chance.
+// slow/passed_over.stet counts how often that goes wrong by chance.
 
 import lanczos { End, Request }
 import random
