@@ -3,6 +3,7 @@
 
 import lanczos { End, Request }
 import random
+import ./faults { Unplugged }
 import ./model { Matrix, random_vector }
 
 fn close_pair(size: Size) -> Matrix {
@@ -44,8 +45,6 @@ test "the best value is found though the fresh start has almost none of it" (end
 
   expect solution.missing == 0 and solution.pairs[0].value.is_near(sign, tolerance)
 }
-
-data Unplugged {}
 
 // The lookout is what finds the right value here.
 test "a pause or a failure at every step of the lookout changes nothing" {

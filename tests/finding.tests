@@ -114,7 +114,7 @@ test "the vectors stay perpendicular through thousands of restarts, finished or 
   request = Request { count: 3, end: :largest, tolerance: 1e-7, basis_limit: 5 }
   var solution = matrix.find([1.0; 10], request, budget: 0)
   while solution.missing > 0 {
-    solution.resume((x, edit y) => matrix.multiply(x, edit y), 1000)
+    matrix.resume(edit solution, 1000)
     expect_perpendicular(solution.pairs, 2e-15)
     expect solution.products() < 100_000  // It takes 30,000 to 70,000, by the luck of the noise.
   }

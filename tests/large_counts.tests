@@ -9,7 +9,7 @@ import ./structures { Structure }
 // test/many_pairs.stet has larger counts.
 test "a long chain's 100 smallest pairs come quickly at a tight tolerance" {
   set_time_limit(120s)
-  chain = Matrix.long_chain(2000)
+  chain = Matrix.chain(2000)
   request = Request { count: 100, end: :smallest, tolerance: 1e-13 }
   chain.expect_solved(request, chain.find(List.filled(2000, 1.0), request, budget: 10_000))
 }
@@ -26,7 +26,7 @@ test "any count costs about the same at a tolerance that its pairs meet anyway" 
   set_time_limit(120s)
   var rng = random.new(seed)
   size = 60 + rng.below(40)
-  chain = Matrix.long_chain(size)
+  chain = Matrix.chain(size)
   start = random_vector(size, seed)
   request = Request { count: 10 + rng.below(50), end, tolerance: 1e-12 }
   var loose = chain.find(start, request)

@@ -17,7 +17,7 @@ fn spread_spectrum(size: Size, scale: F64) -> List<F64> {
 fn expect_honest_until_solved(matrix: Matrix, start: [F64], request: Request) {
   var solution = matrix.find(start, request, budget: 0)
   while solution.missing > 0 {
-    solution.resume((x, edit y) => matrix.multiply(x, edit y), 15)
+    matrix.resume(edit solution, 15)
     matrix.expect_honest(request, solution)
     expect solution.products() < 1000
   }

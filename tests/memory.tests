@@ -16,7 +16,7 @@ fn solve_in_room_for(vectors: Int, request: Request, budget: Size) {
   tasks.isolated(limits: Limits { memory: vectors * vector_bytes + vector_bytes / 2 }, () => {
     var solution = matrix.find(start, request, budget)
     while solution.missing > 0 {
-      solution.resume((x, edit y) => matrix.multiply(x, edit y), budget)
+      matrix.resume(edit solution, budget)
       expect solution.products() < 1000
     }
   })

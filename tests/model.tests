@@ -3,6 +3,7 @@
 import lanczos { End, Pair, Request, Solution }
 import math { pi }
 import random
+import ./arithmetic { dot }
 
 pub data Matrix { form: Form, spectrum: List<F64> }
 
@@ -54,19 +55,8 @@ pub fn Matrix.with_spectrum(spectrum: [F64], seed: u32) -> Matrix {
 
 // Equal masses in a row, joined by springs and fixed at both ends.
 pub fn Matrix.chain(size: Size) -> Matrix {
-  Matrix {
-    form: :rows(square(size, (i, j) => if i == j { 2.0 } else { -F64(Int((i - j).abs() == 1)) })),
-    spectrum: chain_spectrum(size),
-  }
-}
-
-// The same, with no rows to store.
-pub fn Matrix.long_chain(size: Size) -> Matrix {
-  Matrix { form: :chain, spectrum: chain_spectrum(size) }
-}
-
-fn chain_spectrum(size: Size) -> List<F64> {
-  List.filled_by(size, k => 2.0 - 2.0 * (pi * F64(k + 1) / F64(size + 1)).cos())
+  spectrum = List.filled_by(size, k => 2.0 - 2.0 * (pi * F64(k + 1) / F64(size + 1)).cos())
+  Matrix { form: :chain, spectrum }
 }
 
 // The Laplacian of a graph that's made of separate rings. It has a 0 for each ring, and nearly all
@@ -105,12 +95,6 @@ pub fn random_vector(size: Size, seed: Int) -> List<F64> {
 
 fn square(size: Size, item: fn(Int, Int) -> F64) -> List<List<F64>> {
   List.filled_by(size, i => List.filled_by(size, j => item(i, j)))
-}
-
-fn dot(a: [F64], b: [F64]) -> F64 {
-  var total = 0.0
-  for i, x in a { total += x * b[i] }
-  total
 }
 
 fn Matrix.scale(self) -> F64 {

@@ -1,12 +1,11 @@
 import lanczos { BadAnswer, BadTarget, Function, MassNotPositiveDefinite, ModeRequest }
+import ./faults { Unplugged }
 import ./structures { Structure, expect_values }
 
 // K is diagonal with 4, 36, 9 and 400, times the scale.
 fn four_masses(scale: F64) -> Structure {
   Structure.diagonal([1.0, 4.0, 9.0, 16.0], [4.0, 9.0, 1.0, 25.0].map(mass => scale * mass))
 }
-
-data Unplugged {}
 
 const near_seven = ModeRequest { count: 2, target: 7.0, tolerance: 1e-10 }
 

@@ -3,6 +3,7 @@
 
 import lanczos { ModeRequest }
 import random
+import ./faults { Unplugged }
 import ./structures { Structure, expect_values }
 
 const nearest = ModeRequest { count: 1, target: 0.0, tolerance: 1e-3 }
@@ -63,8 +64,6 @@ test "a light mode isn't passed over on the other side of the target" {
   expect modes.missing == 0
   expect_values(modes.pairs, [-100.0], 1e-3)
 }
-
-data Unplugged {}
 
 // The lookout is what finds the right mode here.
 test "a pause or a failure at every step of the lookout changes no mode" {

@@ -1,5 +1,6 @@
 import lanczos { BadAnswer, Calls, Function, ModeRequest, least_mode_budget }
 import random
+import ./faults { Unplugged }
 import ./structures { Structure }
 
 const request = ModeRequest { count: 3, target: 1.0, tolerance: 1e-9, basis_limit: 8 }
@@ -96,8 +97,6 @@ test "finished modes make no more calls" {
   rod.resume(edit modes, 100)
   expect modes.missing == 0 and modes.calls() == before
 }
-
-data Unplugged {}
 
 // Short budgets put some of the failures among the calls that measure approximations.
 test "the search survives any function that fails or returns NaN, at any call" {

@@ -2,6 +2,7 @@
 
 import lanczos { ModeRequest, Modes }
 import random
+import ./faults { answer_at_random }
 import ./model { random_vector }
 import ./structures { Problem, Structure, expect_values }
 
@@ -179,10 +180,12 @@ test "a solver that answers at random gives no false pair, whatever the toleranc
   var modes = rod.find(budget: 0)
   for _ in 0..12 {
     change(edit rod, edit modes, [5e-324, 1e-9, 0.1, 100.0, F64.max_value()][rng.below(5)])
-    rod.resume_with(edit modes, rng.below(100), :solver, (_, edit y) => {
-      scale = [0.0, 5e-324, 1e-320, 1e-160, 1.0, 1e299][rng.below(6)]
-      for edit item in y { item = scale * F64(rng.between(-1, 1)) }
-    })
+    rod.resume_with(
+      edit modes,
+      rng.below(100),
+      :solver,
+      (_, edit y) => answer_at_random(edit y, edit rng),
+    )
 
     rod.expect_honest(modes)
   }

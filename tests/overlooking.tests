@@ -63,7 +63,7 @@ test "nothing is missing only once the right pairs are in hand" {
   request = Request { count: 4, end: :smallest, tolerance: 1e-8, basis_limit: 8 }
   var solution = rings.find(random_vector(36, 1), request, budget: 0)
   while solution.missing > 0 {
-    solution.resume((x, edit y) => rings.multiply(x, edit y), 7)
+    rings.resume(edit solution, 7)
     rings.expect_honest(request, solution)
     expect solution.basis_size() <= 8 and solution.products() < 5000
   }
@@ -78,7 +78,7 @@ test "all the pairs that hidden ones beat count as missing once those are seen" 
   var solution = matrix.find(List.filled(3, 0.0) + List.filled(57, 1.0), request, budget: 0)
   var missing = List<Int>()
   for _ in 0..300 {
-    solution.resume((x, edit y) => matrix.multiply(x, edit y), 1)
+    matrix.resume(edit solution, 1)
     missing.push(solution.missing)
   }
 

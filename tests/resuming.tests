@@ -1,5 +1,6 @@
 import lanczos { BadProduct, End, Request }
 import random
+import ./faults { Unplugged }
 import ./model { Matrix, random_vector }
 
 const chain = Matrix.chain(24)
@@ -30,25 +31,25 @@ test "a budget that ends early gives approximations with their residuals" {
 test "measuring approximations takes at most half of a budget" {
   budget = each(0..=12)
   var solution = chain.find(start, request, budget: each(0, 12))
-  solution.resume((x, edit y) => chain.multiply(x, edit y), budget)
+  chain.resume(edit solution, budget)
   expect solution.pairs.size == min(budget / 2, request.count)
 }
 
 test "any pauses lead to the very same pairs as one run" (budgets: List<u8>) {
   var solution = chain.find(start, request, budget: 0)
   for budget in budgets {
-    solution.resume((x, edit y) => chain.multiply(x, edit y), budget % 16)
+    chain.resume(edit solution, budget % 16)
     chain.expect_honest(request, solution)
   }
 
-  solution.resume((x, edit y) => chain.multiply(x, edit y), 1000)
+  chain.resume(edit solution, 1000)
   expect solution.pairs == chain.find(start, request).pairs
 }
 
 test "one product at a time wastes nothing" {
   whole = chain.find(start, request)
   var solution = chain.find(start, request, budget: 0)
-  for _ in 0..whole.products() { solution.resume((x, edit y) => chain.multiply(x, edit y), 1) }
+  for _ in 0..whole.products() { chain.resume(edit solution, 1) }
   chain.expect_solved(request, solution)
 }
 
@@ -57,8 +58,6 @@ test "a finished solution makes no more products" {
   solution.resume((_, edit _y) => panic("it was called"), 100)
   chain.expect_solved(request, solution)
 }
-
-data Unplugged {}
 
 test "the search survives an operator that fails or returns NaN at any call" {
   whole = chain.find(start, request)
@@ -99,7 +98,7 @@ test "a failure while approximations are measured loses nothing either" {
   }, 10) fails Unplugged {}
 
   expect solution.pairs == before and solution.products() == 12 + failing_call
-  solution.resume((x, edit y) => chain.multiply(x, edit y), 1000)
+  chain.resume(edit solution, 1000)
   expect solution.pairs == chain.find(start, request).pairs
 }
 
@@ -116,7 +115,7 @@ test "a tolerance that rounding rules out leaves good approximations, and says t
 // The second tolerance is half of the least that README.md advises.
 test "pauses near the limit of rounding change no pair, and cost only their measuring" {
   set_time_limit(120s)
-  matrix = Matrix.long_chain(500)
+  matrix = Matrix.chain(500)
   ones = List.filled(500, 1.0)
   tight = Request { count: 6, end: :smallest, tolerance: each(5e-15, 2e-15) }
   whole = matrix.find(ones, tight, budget: 200_000)
@@ -139,7 +138,7 @@ test "at any tolerance, pauses and failures change no step of a search" (end: En
   count = 1 + rng.below(12)
 
   // The largest magnitude is 4, so rounding leaves residuals near 2e-15.
-  matrix = if rng.below(2) == 0 { Matrix.rings(1, size) } else { Matrix.long_chain(size) }
+  matrix = if rng.below(2) == 0 { Matrix.rings(1, size) } else { Matrix.chain(size) }
   drawn = Request {
     count,
     end,

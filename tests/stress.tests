@@ -1,5 +1,6 @@
 import lanczos { End, Request }
 import random
+import ./faults { answer_at_random }
 import ./model { Matrix, expect_perpendicular, random_vector }
 
 type Shape = uniform | decaying | near_ties | low_rank
@@ -54,8 +55,7 @@ test "a function that answers at random causes no panic, and gets perpendicular 
   solution = lanczos.find(
     (x, edit y) => {
       expect x.sum(item => item * item).is_near(1.0, 1e-14)
-      scale = [0.0, 5e-324, 1e-320, 1e-160, 1.0, 1e299][rng.below(6)]
-      for edit item in y { item = scale * F64(rng.between(-1, 1)) }
+      answer_at_random(edit y, edit rng)
     },
     random_vector(size, seed),
     request,
@@ -77,7 +77,7 @@ test "a pair that nothing beats is never given up, however long the search" (end
   var solution = matrix.find(random_vector(matrix.spectrum.size, seed), request, budget: 0)
   while solution.missing > 0 {
     unbeaten = solution.pairs.filter(pair => pair.is_converged and pair.value.is_near(best, 1e-9))
-    solution.resume((x, edit y) => matrix.multiply(x, edit y), 100)
+    matrix.resume(edit solution, 100)
     expect unbeaten.all(pair => solution.pairs.has(pair)) and solution.products() < 50_000
   }
 

@@ -2,6 +2,7 @@
 
 import lanczos { Function, ModeRequest, Modes, Pair }
 import math { pi }
+import ./arithmetic { dot, length }
 
 // A symmetric matrix, as the items of each row that aren't zero.
 pub data Sparse { rows: List<List<(Int, F64)>> }
@@ -226,18 +227,6 @@ pub fn Problem.find_from(self, start: [F64], budget: Size = 20_000) -> Modes {
 // Starts from all ones.
 pub fn Problem.find(self, budget: Size = 20_000) -> Modes {
   @find_from(List.filled(@structure.size(), 1.0), budget)
-}
-
-fn dot(a: [F64], b: [F64]) -> F64 {
-  var total = 0.0
-  for i, x in a { total += x * b[i] }
-  total
-}
-
-fn length(vector: [F64]) -> F64 {
-  var total = 0.0
-  for x in vector { total = total.hypot(x) }
-  total
 }
 
 // What has to hold of any result, finished or not, whatever the solver does.

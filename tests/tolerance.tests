@@ -2,9 +2,10 @@
 
 import lanczos { End, Request, Solution }
 import random
+import ./faults { Unplugged, answer_at_random }
 import ./model { Matrix, expect_perpendicular, random_vector }
 
-const chain = Matrix.long_chain(1000)
+const chain = Matrix.chain(1000)
 const ramp = List.filled_by(1000, i => F64(i + 1))
 const lowest = Request { count: 3, end: :smallest, tolerance: 1e-9 }
 
@@ -115,7 +116,7 @@ test "a tighter tolerance breaks a tie, even between pairs that meet it" {
 // Later pairs can't correct a locked one's error, so one that only just meets it could block them.
 test "a tolerance that's exactly a converged pair's residual is reached" {
   set_time_limit(120s)
-  matrix = Matrix.long_chain(100)
+  matrix = Matrix.chain(100)
   loose = Request { ..lowest, count: 6, tolerance: 1e-4, trusts_start: each(false, true) }
   var paused = matrix.find(random_vector(100, each(0..4)), loose, budget: 0)
   while paused.missing > 0 {
@@ -132,7 +133,7 @@ test "a tolerance that's exactly a converged pair's residual is reached" {
 // The pause may come while candidates wait to be measured, or with only some of the pairs locked.
 test "a tighter tolerance at any pause keeps the work on the missing pairs" {
   set_time_limit(120s)
-  matrix = Matrix.long_chain(100)
+  matrix = Matrix.chain(100)
   start = random_vector(100, 1)
   tight = Request { ..lowest, count: 4, basis_limit: 12, trusts_start: true }
   whole = matrix.find(start, tight).products()
@@ -178,8 +179,6 @@ test "a trusted start loses no wanted vector to a tolerance that was out of reac
     matrix.expect_solved(request, solution)
   }
 }
-
-data Unplugged {}
 
 // A failure leaves `pairs` behind the search, which may have locked or unlocked some since.
 test "the tolerance can be changed after a failure at any product" {
@@ -255,10 +254,7 @@ test "a function that answers at random causes no panic, whatever the tolerances
   var solution = Matrix.chain(size).find(random_vector(size, seed), request, budget: 0)
   for _ in 0..12 {
     solution.set_tolerance([5e-324, 1e-160, 1e-9, 1.0, F64.max_value()][rng.below(5)])
-    solution.resume((_, edit y) => {
-      scale = [0.0, 5e-324, 1e-320, 1e-160, 1.0, 1e299][rng.below(6)]
-      for edit item in y { item = scale * F64(rng.between(-1, 1)) }
-    }, rng.below(30))
+    solution.resume((_, edit y) => answer_at_random(edit y, edit rng), rng.below(30))
 
     expect_perpendicular(solution.pairs, 1e-14)
   }

@@ -3,6 +3,7 @@
 
 import lanczos { BadAnswer, Function, MassNotPositiveDefinite, ModeRequest }
 import random
+import ./faults { answer_at_random }
 import ./structures { Structure }
 
 test "a solver that only copies gets true residuals, and nothing that's converged" {
@@ -22,10 +23,12 @@ test "a solver that answers at random causes no panic and no false pair" (seed: 
   rod = Structure.rod(size).posed(request)
   var modes = rod.find(budget: 0)
   for _ in 0..8 {
-    rod.resume_with(edit modes, rng.below(100), :solver, (_, edit y) => {
-      scale = [0.0, 5e-324, 1e-320, 1e-160, 1.0, 1e299][rng.below(6)]
-      for edit item in y { item = scale * F64(rng.between(-1, 1)) }
-    })
+    rod.resume_with(
+      edit modes,
+      rng.below(100),
+      :solver,
+      (_, edit y) => answer_at_random(edit y, edit rng),
+    )
 
     rod.expect_honest(modes)
   }
