@@ -2,8 +2,10 @@
 // one that it returns. README.md has the counts that this prints.
 import lanczos { Request }
 import random
+import /tests/families { close_pair }
 
-// `most_products` is half as many again as a search took on average before it had a lookout.
+// `most_products` limits the average search. It allows for the products that converge the pairs,
+// and half as many again for the lookout.
 data Trial { tolerance: F64, most_wrong: Int, most_products: Int }
 
 type Tally { searches: Int = 0, wrong: Int = 0, products: Int = 0 }
@@ -32,12 +34,11 @@ fn Tally.passes(self, name: Str, trial: Trial) -> Bool {
   @wrong <= trial.most_wrong and products <= trial.most_products
 }
 
-fn close_pair(tolerance: F64) -> Tally {
+fn one_close_pair(tolerance: F64) -> Tally {
   var tally = Tally {}
   for size in 30..1530 {
-    diagonal = [1.0, 1.001] + List.filled_by(size - 2, i => F64(i + 2))
     request = Request { count: 1, end: :smallest, tolerance }
-    tally.search(diagonal, List.filled(size, 1.0), request, [1.0])
+    tally.search(close_pair(size), List.filled(size, 1.0), request, [1.0])
   }
 
   tally
@@ -70,7 +71,7 @@ const many_close_pairs_trials = [
 fn main() -> u8 {
   var verdicts = List<Bool>()
   for trial in close_pair_trials {
-    verdicts.push(close_pair(trial.tolerance).passes("one close pair", trial))
+    verdicts.push(one_close_pair(trial.tolerance).passes("one close pair", trial))
   }
 
   for trial in many_close_pairs_trials {

@@ -1,8 +1,8 @@
 // Runs the search for modes at full size, on a rod whose K has 2 on the diagonal and -1 beside it,
 // and whose M has 4/6 and 1/6.
-import lanczos { ModeRequest, Modes, Pair }
+import lanczos { ModeRequest, Modes }
 import math { pi }
-import unix { Process }
+import ./common/full_size { Expected, fault_in, peak_bytes }
 
 const count = 5
 
@@ -27,41 +27,6 @@ fn solve(x: [F64], edit y: [F64]) {
   }
 }
 
-fn dot(a: [F64], b: [F64]) -> F64 {
-  var total = 0.0
-  for i, x in a { total += x * b[i] }
-  total
-}
-
-// A plain sum of a million items is only good to about 1e-10.
-fn fault_in(pair: Pair, earlier: [Pair], tolerance: F64) -> Text? {
-  size = pair.vector.size
-  t = pi * F64(earlier.size + 1) / F64(size + 1)
-  expected = 12.0 * (t / 2.0).sin().powi(2) / (2.0 + t.cos())
-  if not pair.value.is_near(expected, tolerance) { return "has the value {pair.value}" }
-
-  var errors = List.filled(size, 0.0), weighed = List.filled(size, 0.0)
-  stiffness(pair.vector, edit errors)
-  mass(pair.vector, edit weighed)
-  for i, x in weighed { errors[i] -= pair.value * x }
-  residual = (dot(errors, errors) / dot(weighed, weighed)).sqrt()
-  if not (residual <= tolerance and pair.residual.is_near(residual, 1e-10 * residual)) {
-    return "gives its residual as {pair.residual}, and it's {residual}"
-  }
-
-  if not dot(pair.vector, weighed).is_near(1.0, 1e-10) { return "doesn't have unit mass" }
-  if not earlier.all(other => dot(other.vector, weighed).is_near(0.0, 1e-12)) {
-    return "isn't perpendicular to the others"
-  }
-
-  none
-}
-
-fn peak_bytes() -> Int {
-  :ok(_, _, peak) = Process.resource_usage() else panic("a process can read its own usage")
-  peak
-}
-
 fn fault_in_search(size: Size, tolerance: F64) -> Text? {
   start = List.filled(size, 1.0)
   began = Clock.monotonic()
@@ -71,7 +36,7 @@ fn fault_in_search(size: Size, tolerance: F64) -> Text? {
   }
 
   Console.print("{size} rows: {modes.calls()} in {Clock.monotonic() - began}")
-  if fault_in_modes(modes, tolerance) is some(fault) { return fault }
+  if fault_in_modes(modes, size, tolerance) is some(fault) { return fault }
 
   // A tolerance that's out of reach unlocks every mode.
   for later in [1e-30, tolerance] {
@@ -80,16 +45,17 @@ fn fault_in_search(size: Size, tolerance: F64) -> Text? {
   }
 
   Console.print("after two changes of tolerance: {modes.calls()} in {Clock.monotonic() - began}")
-  fault_in_modes(modes, tolerance)
+  fault_in_modes(modes, size, tolerance)
 }
 
-fn fault_in_modes(modes: Modes, tolerance: F64) -> Text? {
+fn fault_in_modes(modes: Modes, size: Size, tolerance: F64) -> Text? {
   if modes.missing > 0 { return "{modes.missing} pairs are missing" }
-  for i, pair in modes.pairs {
-    if fault_in(pair, modes.pairs[..i], tolerance) is some(fault) { return "pair {i} {fault}" }
-  }
+  values = List.filled_by(count, i => {
+    t = pi * F64(i + 1) / F64(size + 1)
+    12.0 * (t / 2.0).sin().powi(2) / (2.0 + t.cos())
+  })
 
-  none
+  fault_in(modes.pairs, Expected { values, tolerance, overlap: 1e-12 }, stiffness, mass)
 }
 
 fn main() -> u8 {

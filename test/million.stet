@@ -1,8 +1,8 @@
 // Runs the package at full size, on the Laplacian of a hypercube with 2^20 corners. Its eigenvalue
 // 2k comes (20 choose k) times, and the start is an eigenvector, so each copy has to be hunted
 // down.
-import lanczos { Pair, Request, Solution }
-import unix { Process }
+import lanczos { Request, Solution }
+import ./common/full_size { Expected, fault_in, peak_bytes }
 
 const dimensions = 20
 const basis_limit = 16
@@ -12,42 +12,6 @@ fn laplacian(x: [F64], edit y: [F64]) {
     y[corner] = F64(dimensions) * x[corner]
     for axis in 0..dimensions { y[corner] -= x[corner ^ (1 << axis)] }
   }
-}
-
-fn dot(a: [F64], b: [F64]) -> F64 {
-  var total = 0.0
-  for i, x in a { total += x * b[i] }
-  total
-}
-
-fn residual_of(vector: [F64], value: F64) -> F64 {
-  var errors = List.filled(vector.size, 0.0)
-  laplacian(vector, edit errors)
-  for i, x in vector { errors[i] -= value * x }
-  dot(errors, errors).sqrt()
-}
-
-// A plain sum of a million items is only good to about 1e-10.
-fn fault_in(pair: Pair, expected: F64, earlier: [Pair], tolerance: F64) -> Text? {
-  if not pair.value.is_near(expected, tolerance) { return "has the value {pair.value}" }
-  if not (residual_of(pair.vector, expected) <= tolerance) { return "has the wrong vector" }
-
-  residual = residual_of(pair.vector, pair.value)
-  if not pair.residual.is_near(residual, 1e-10 * residual) {
-    return "gives its residual as {pair.residual}, and not {residual}"
-  }
-
-  if not dot(pair.vector, pair.vector).is_near(1.0, 1e-10) { return "isn't of length 1" }
-  if not earlier.all(other => dot(other.vector, pair.vector).is_near(0.0, 1e-13)) {
-    return "isn't perpendicular to the others"
-  }
-
-  none
-}
-
-fn peak_bytes() -> Int {
-  :ok(_, _, peak) = Process.resource_usage() else panic("a process can read its own usage")
-  peak
 }
 
 fn main() -> u8 {
@@ -80,13 +44,15 @@ fn main() -> u8 {
 }
 
 fn has_right_pairs(solution: Solution) -> Bool {
-  for i, expected in [0.0, 2.0, 2.0, 2.0] {
-    if fault_in(solution.pairs[i], expected, solution.pairs[..i], solution.tolerance)
-        is some(fault) {
-      Log.line("pair {i} {fault}")
-      return false
-    }
+  expected = Expected {
+    values: [0.0, 2.0, 2.0, 2.0],
+    tolerance: solution.tolerance,
+    overlap: 1e-13,
   }
 
-  true
+  fault =
+    fault_in(solution.pairs, expected, laplacian, (x, edit y) => y.copy_from(x)) else return true
+
+  Log.line("{fault}")
+  false
 }

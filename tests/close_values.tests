@@ -3,16 +3,13 @@
 
 import lanczos { End, Request }
 import random
+import ./families { close_pair }
 import ./faults { Unplugged }
 import ./model { Matrix, random_vector }
 
-fn close_pair(size: Size) -> Matrix {
-  Matrix.diagonal([1.0, 1.001] + List.filled_by(size - 2, i => F64(i + 2)))
-}
-
 test "the smaller of two close values isn't passed over" {
   (size, tolerance) = each((964, 1e-6), (378, 1e-5), (810, 1e-5), (964, 1e-5))
-  matrix = close_pair(size)
+  matrix = Matrix.diagonal(close_pair(size))
   request = Request { count: 1, end: :smallest, tolerance }
   matrix.expect_solved(request, matrix.find(List.filled(size, 1.0), request))
 }
@@ -48,7 +45,7 @@ test "the best value is found though the fresh start has almost none of it" (end
 
 // The lookout is what finds the right value here.
 test "a pause or a failure at every step of the lookout changes nothing" {
-  matrix = close_pair(378)
+  matrix = Matrix.diagonal(close_pair(378))
   ones = List.filled(378, 1.0)
   request = Request { count: 1, end: :smallest, tolerance: 1e-5 }
   var solution = matrix.find(ones, request, budget: 0)
@@ -63,7 +60,7 @@ test "a pause or a failure at every step of the lookout changes nothing" {
 
 test "a tighter tolerance at any pause is guarded as well as a new search" {
   set_time_limit(120s)
-  matrix = close_pair(378)
+  matrix = Matrix.diagonal(close_pair(378))
   tight = Request { count: 1, end: :smallest, tolerance: 1e-5 }
   loose = Request { ..tight, tolerance: each(1e-2, 2e-5) }
   var paused = matrix.find(List.filled(378, 1.0), loose, budget: 0)

@@ -3,17 +3,14 @@
 
 import lanczos { ModeRequest }
 import random
+import ./families { coupled, coupled_with, uneven }
 import ./faults { Unplugged }
 import ./structures { Structure, expect_values }
 
 const nearest = ModeRequest { count: 1, target: 0.0, tolerance: 1e-3 }
 
-fn coupled(size: Size) -> Structure {
-  Structure.coupled([100.0, 200.0, 100.1] + List.filled_by(size - 3, i => F64(101 + i)), 5000.0)
-}
-
 test "a light mode isn't passed over when the masses are coupled" {
-  modes = coupled(99).posed(nearest).find()
+  modes = Structure.of(coupled(99)).posed(nearest).find()
   expect modes.missing == 0
   expect_values(modes.pairs, [100.0], 1e-3)
 
@@ -21,14 +18,9 @@ test "a light mode isn't passed over when the masses are coupled" {
   expect ((vector[0] - vector[1]).abs() / (2.0).sqrt()).is_near(1.0, 1e-4)
 }
 
-fn uneven(size: Size) -> Structure {
-  values = [10.0, 10.0001] + List.filled_by(size - 2, i => F64(11 + i))
-  Structure.diagonal(values, List.filled_by(size, i => if i == 1 { 1e6 } else { 1.0 }))
-}
-
 test "a tighter tolerance finds the mode that a heavy one hid" {
-  var modes = uneven(55).posed(nearest).find()
-  tight = uneven(55).posed(ModeRequest { ..nearest, tolerance: 1e-6 })
+  var modes = Structure.of(uneven(55)).posed(nearest).find()
+  tight = Structure.of(uneven(55)).posed(ModeRequest { ..nearest, tolerance: 1e-6 })
   modes.set_tolerance(1e-6)
   tight.resume(edit modes, tight.find().calls().total())
   tight.expect_solved(modes)
@@ -39,9 +31,7 @@ test "whatever the masses, a tighter tolerance does as well as a new search" (se
   var rng = random.new(seed)
   size = 40 + rng.below(60)
   heavy = (10.0).powi(2 + rng.below(7))
-  values = [10.0, 10.0001] + List.filled_by(size - 2, i => F64(11 + i))
-  structure =
-    Structure.diagonal(values, List.filled_by(size, i => if i == 1 { heavy } else { 1.0 }))
+  structure = Structure.of(uneven(size, heavy))
   start = [0.01 + 0.02 * rng.float(), 1.0 / heavy.sqrt()] + List.filled(size - 2, 1.0)
   loose = ModeRequest { ..nearest, trusts_start: true }
   tight = structure.posed(ModeRequest { ..loose, tolerance: 1e-6 })
@@ -57,7 +47,7 @@ test "whatever the masses, a tighter tolerance does as well as a new search" (se
 test "a light mode isn't passed over on the other side of the target" {
   set_time_limit(120s)
   values = [-100.0, 200.0, -100.1, 100.0999] + List.filled_by(each(50..100), i => F64(101 + i))
-  problem = Structure.coupled(values, 5000.0).posed(nearest)
+  problem = Structure.of(coupled_with(values, 5000.0)).posed(nearest)
   var modes = problem.structure.posed(ModeRequest { ..nearest, tolerance: each(1e-3, 0.2) }).find()
   modes.set_tolerance(1e-3)
   problem.resume(edit modes, 20_000)
@@ -67,7 +57,7 @@ test "a light mode isn't passed over on the other side of the target" {
 
 // The lookout is what finds the right mode here.
 test "a pause or a failure at every step of the lookout changes no mode" {
-  problem = coupled(99).posed(nearest)
+  problem = Structure.of(coupled(99)).posed(nearest)
   budget = each(6, 12)
   var modes = problem.find(budget: 12)
   while modes.missing > 0 {

@@ -3,6 +3,7 @@
 import lanczos { Function, ModeRequest, Modes, Pair }
 import math { pi }
 import ./arithmetic { dot, length }
+import ./families { JoinedStructure }
 
 // A symmetric matrix, as the items of each row that aren't zero.
 pub data Sparse { rows: List<List<(Int, F64)>> }
@@ -49,17 +50,11 @@ pub fn Structure.diagonal(values: [F64], masses: [F64]) -> Structure {
   made
 }
 
-// Unit masses, with a heavy one midway between the first two rows. The first value's mode, along
-// (1, -1, 0, ...), leaves that one still, so it's light though its rows are heavy.
-pub fn Structure.coupled(values: [F64], coupling: F64) -> Structure {
+pub fn Structure.of(joined: JoinedStructure) -> Structure {
+  JoinedStructure { stiffness, mass, values } = joined
   var made = Structure.empty(values.size, values)
-  together = values[1] * (2.0 * coupling + 1.0)
-  for i in 0..2 {
-    made.add(i, i, (together + values[0]) / 2.0, coupling + 1.0)
-    made.add(i, 1 - i, (together - values[0]) / 2.0, coupling)
-  }
-
-  for i in 2..values.size { made.add(i, i, values[i], 1.0) }
+  for i, item in stiffness.diagonal { made.add(i, i, item, mass.diagonal[i]) }
+  for i in 0..2 { made.add(i, 1 - i, stiffness.joint, mass.joint) }
   made
 }
 
