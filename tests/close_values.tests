@@ -14,6 +14,20 @@ test "the smaller of two close values isn't passed over" {
   matrix.expect_solved(request, matrix.find(List.filled(size, 1.0), request))
 }
 
+test "the wrong value meets the tolerance, but isn't marked while the lookout goes on" {
+  matrix = Matrix.diagonal(close_pair(964))
+  request = Request { count: 1, end: :smallest, tolerance: 1e-6 }
+  var solution = matrix.find(List.filled(964, 1.0), request, budget: 250)
+  matrix.expect_honest(request, solution)
+  expect solution.missing == 1 and solution.pairs.size == 1
+
+  held = solution.pairs[0]
+  expect held.value.is_near(1.001, 1e-6) and held.residual < 1e-6 and not held.is_converged
+
+  matrix.resume(edit solution)
+  matrix.expect_solved(request, solution)
+}
+
 // The first product only seeds the noise, so this operator can wait to see the fresh start. It then
 // turns its first two vectors, to leave the best one so little of that start that it adds just a
 // tenth of the tolerance to the runner-up's residual.

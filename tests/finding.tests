@@ -135,3 +135,25 @@ test "a polish that didn't help isn't the last" {
   request = Request { count: each(5, 8), end: :largest, tolerance: 4e-15 }
   ring.expect_solved(request, ring.find(random_vector(size, size), request))
 }
+
+// Each group of five is fully joined, and one edge joins the fifth node to the sixth.
+test "the second vector of a graph's Laplacian tells its two groups apart" {
+  rows = List.filled_by(10, i => {
+    var row = List.filled_by(10, j => -F64(Int(i / 5 == j / 5 or (min(i, j), max(i, j)) == (4, 5))))
+    row[i] = if i is 4 | 5 { 5.0 } else { 4.0 }
+    row
+  })
+
+  root = (41.0).sqrt()
+  spectrum = [0.0, (7.0 - root) / 2.0, (7.0 + root) / 2.0] + List.filled(7, 5.0)
+  graph = Matrix { form: :rows(rows), spectrum }
+  request = Request { count: 2, end: :smallest, tolerance: 1e-10 }
+  solution = graph.find([1.0; 10], request)
+  graph.expect_solved(request, solution)
+
+  second = solution.pairs[1]
+  expect second.value.is_near(0.29843788, 5e-9)
+  for i, x in second.vector {
+    expect if i < 5 { x * second.vector[0] > 0.0 } else { x * second.vector[0] < 0.0 }
+  }
+}

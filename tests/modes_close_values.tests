@@ -55,6 +55,20 @@ test "a light mode isn't passed over on the other side of the target" {
   expect_values(modes.pairs, [-100.0], 1e-3)
 }
 
+// Both -100.1 and, across the target, 100.05 could pass for the nearest.
+test "a light mode with a neighbor on each side is hardly ever passed over, in any size" {
+  set_time_limit(120s)
+  var wrong = 0
+  for size in 50..550 {
+    values = [-100.0, 200.0, 100.05, -100.1] + List.filled_by(size - 4, i => -F64(101 + i))
+    modes = Structure.of(coupled_with(values, 500_000.0)).posed(nearest).find()
+    expect modes.missing == 0
+    wrong += Int(not modes.pairs[0].value.is_near(-100.0, 1e-3))
+  }
+
+  expect wrong <= 2
+}
+
 // The lookout is what finds the right mode here.
 test "a pause or a failure at every step of the lookout changes no mode" {
   problem = Structure.of(coupled(99)).posed(nearest)

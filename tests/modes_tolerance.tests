@@ -2,7 +2,7 @@
 
 import lanczos { ModeRequest, Modes }
 import random
-import ./faults { answer_at_random }
+import ./faults { Unplugged, answer_at_random }
 import ./model { random_vector }
 import ./structures { Problem, Structure, expect_values }
 
@@ -103,6 +103,37 @@ test "a tighter tolerance reopens finished modes, and the search goes on from th
   rod.resume(edit modes, 20_000)
   rod.expect_solved(modes)
   expect modes.calls().total() - before.calls().total() < rod.find_from(start).calls().total()
+}
+
+test "a tighter tolerance holds back a last mode that meets it, to look further for a nearer one" {
+  structure = Structure.diagonal(List.filled_by(100, i => F64(i + 1)), List.filled(100, 1.0))
+  var problem = structure.posed(ModeRequest { count: 1, target: -100.0, tolerance: 1e-3 })
+  var modes = problem.find()
+  before = copy modes.pairs
+  expect modes.missing == 0 and before[0].residual < 1e-5
+
+  change(edit problem, edit modes, 1e-4)
+  expect modes.missing == 1 and not modes.pairs[0].is_converged
+  expect modes.pairs[0].residual == before[0].residual
+
+  problem.resume(edit modes, 20_000)
+  problem.expect_solved(modes)
+  expect modes.pairs == before
+}
+
+test "the tolerance can be tightened after M has failed" {
+  var rod = Structure.rod(1000).posed(ModeRequest { count: 4, target: 1.0, tolerance: 1e-3 })
+  var modes = rod.find(budget: 40), calls = 0
+  expect rod.resume_with(edit modes, 20_000, :mass, (x, edit y) => {
+    calls += 1
+    if calls == 20 { fail Unplugged {} }
+    rod.answer(:mass, x, edit y)
+  }) fails Unplugged {}
+
+  change(edit rod, edit modes, 1e-9)
+  rod.resume(edit modes, 20_000)
+  rod.expect_solved(modes)
+  expect_values(modes.pairs, [0.98815236, 0.99512859, 1.00213414, 1.00916907], 5e-9)
 }
 
 // The start sees the value 1 exactly, and none of the copies of one that's a little nearer.

@@ -85,6 +85,22 @@ test "a tighter tolerance reopens a finished search, which goes on from its pair
   expect share < if tight.count > 1 and not tight.trusts_start { 0.85 } else { 0.65 }
 }
 
+test "a tighter tolerance holds back a last pair that meets it, to look further for a better one" {
+  matrix = Matrix.diagonal(List.filled_by(50, i => F64(i + 1)))
+  tight = Request { count: 1, end: :smallest, tolerance: 1e-4 }
+  var solution = matrix.find([1.0; 50], Request { ..tight, tolerance: 1e-3 })
+  before = copy solution.pairs
+  expect solution.missing == 0 and before[0].residual < 1e-5
+
+  solution.set_tolerance(1e-4)
+  expect solution.missing == 1 and not solution.pairs[0].is_converged
+  expect solution.pairs[0].residual == before[0].residual
+
+  matrix.resume(edit solution)
+  matrix.expect_solved(tight, solution)
+  expect solution.pairs == before
+}
+
 test "a tighter tolerance that's taken back before continuing costs nothing" {
   matrix = Matrix.chain(24)
   var solution = matrix.find(random_vector(24, 1), lowest)
