@@ -1,6 +1,9 @@
 // The perpendicular vectors that the search works in, and the operator's projection on them.
+//
+// This file has what both searches need. What takes a length or an angle is in a part:
+// basis_without_mass.stet for `find`, and basis_with_mass.stet for modes.
 
-part basis_with_mass
+part basis_without_mass, basis_with_mass
 
 import random
 import ./dense
@@ -50,44 +53,15 @@ pub fn Basis.new(start: [F64], limit: Size) -> Basis {
 // How many vectors it holds.
 pub fn Basis.size(self) -> Int { @locked.size + @active.size + Int(@next is not none) }
 
-// A step needs room for the vector that it multiplies and for the next, unless there can't be one.
-pub fn Basis.can_grow(self) -> Bool {
-  used = @locked.size + @active.size
-  used < @dimension and min(used + 2, @dimension) <= @limit
-}
+// Whether the locked and active vectors leave no room for a next one.
+pub fn Basis.is_full(self) -> Bool { @locked.size + @active.size >= min(@dimension, @limit) }
 
-// Takes one Lanczos step, with one product. If that fails, the step can be tried again.
-pub fn Basis.grow<E>(edit self, multiply: fn([F64], edit [F64]) fails E) {
-  require @can_grow()
+// Ends a step, with the vector that `grow` or `grow_with_mass` returned. If the step has filled the
+// basis, it has to be restarted first.
+pub fn Basis.set_next(edit self, take next: List<F64>?) {
+  require next is none or not @is_full()
 
-  @set_next(@grow_active(multiply))
-}
-
-// The same, but it returns the next vector, for `set_next`. So it may fill the basis, which then
-// has to be restarted first.
-pub fn Basis.grow_active<E>(edit self, multiply: fn([F64], edit [F64]) fails E) -> List<F64>? {
-  require not @is_full()
-
-  if @next is none {
-    var drawn = List.filled(@dimension, 0.0)
-    @add_noise(edit drawn)
-    @next = drawn
-  }
-
-  var product = pair.apply(multiply, @next else panic("it was just drawn"))
-  newest = @next.take() else panic("it was just drawn")
-
-  var row = copy @coupling
-  row.push(vectors.dot(newest, product))
-  @active.push(newest)
-  vectors.add_combination(edit product, row.map(weight => -weight), borrow_all(@active))
-  @projection.push(row)
-  @coupling = List.filled(@active.size, 0.0)
-
-  if @locked.size + @active.size >= @dimension { return none }
-  remainder = orthonormalize(edit product, @locked, @active)
-  @coupling[@active.size - 1] = remainder
-  if remainder > 0.0 { product } else { none }
+  @next = next
 }
 
 // They're in no particular order.
@@ -110,13 +84,14 @@ pub fn Basis.vector_of(self, ritz: Ritz) -> List<F64> {
   vector
 }
 
-// Makes a vector that's about to be measured perpendicular to the locked pairs, and to the guesses
-// that go out with it. It nearly is already, but every restart adds a rounding error.
-pub fn Basis.straighten(self, take vector: List<F64>, guesses: [Pair]) -> List<F64> {
-  // If nothing were left of it, its residual would be 0, and it would pass for a converged pair.
-  left = orthonormalize(edit vector, @locked, []) * orthonormalize(edit vector, guesses, [])
-  if not (left > 0.0) { panic("an active vector has a direction of its own") }
-  vector
+// For an eigenvector of A with the given value, this is its part along one of the active vectors
+// over its part along the next vector. The equation above Basis fixes that, whether or not there is
+// such an eigenvector. `ritz_pairs` has to be all of them.
+pub fn Basis.part_ratio(self, ritz_pairs: [Ritz], value: F64, at: Size) -> F64 {
+  ritz_pairs
+    .filter(ritz => ritz.estimate > 0.0)
+    .sum(ritz => ritz.weights[at] * vectors.dot(@coupling, ritz.weights) / (value - ritz.value))
+    .abs()
 }
 
 // A thick restart: the active vectors become those of the given Ritz pairs, in order.
@@ -127,6 +102,18 @@ pub fn Basis.restart(edit self, kept: [Ritz]) {
   @active.truncate(kept.size)
   @coupling = kept.map(ritz => vectors.dot(@coupling, ritz.weights))
   @projection = List.filled_by(kept.size, i => List.filled(i, 0.0) + [kept[i].value])
+}
+
+// Drops the active vectors, and makes the given one the next.
+pub fn Basis.start_from(edit self, take vector: List<F64>) {
+  @restart([])
+  @set_next(vector)
+}
+
+// Drops the active vectors and the next one, so that the next step draws noise.
+pub fn Basis.start_from_noise(edit self) {
+  @restart([])
+  @next = none
 }
 
 // Replaces the first active vector by the pair that was measured from it, just after a restart.
@@ -189,63 +176,9 @@ pub fn Basis.reseed(edit self) {
   for x in next { @rng = random.new(@rng.next() ^ x.bits()) }
 }
 
-// Drops the active vectors, and adds enough noise to the next one to put every direction in it.
-pub fn Basis.start_afresh(edit self) {
-  require @locked.size < min(@dimension, @limit)
-
-  @restart([])
-  var next = @next.take() else List.filled(@dimension, 0.0)
-  @add_noise(edit next)
-  @next = next
-}
-
-// Drops the active vectors, and starts again from the first of them. That sheds the rounding errors
-// that restarts have left in the projection.
-pub fn Basis.start_from_first(edit self) {
-  require @active.size >= 1
-
-  first = @active.remove(0)
-  @restart([])
-  @next = @straighten(first, [])
-}
-
-// One draw is all but certain to do, as long as the basis doesn't span the whole space.
-const max_draws = 100
-
-// Leaves the vector of length 1, and perpendicular to the locked and active ones.
-fn Basis.add_noise(edit self, edit vector: [F64]) {
-  for _ in 0..max_draws {
-    for edit x in vector { x += 2.0 * @rng.float() - 1.0 }
-    if orthonormalize(edit vector, @locked, @active) > 0.0 { return }
-  }
-
-  panic("random vectors don't all lie in a proper subspace")
-}
-
 // A pass that leaves this much of a vector has left it perpendicular, to within rounding.
 const clean_fraction = 0.7
-const max_passes = 3
 
-// Most components are this small after the Lanczos recurrence. Removing one would read a whole
-// vector again, and leave a rounding error of the same size.
-const negligible = 4e-16
-
-// Makes a vector perpendicular to the others and of length 1, and returns the length of the part of
-// it that was perpendicular. If that's 0, the vector is of no use.
-fn orthonormalize(edit vector: [F64], pairs: [Pair], active: [List<F64>]) -> F64 {
-  others = vectors_of(pairs) + borrow_all(active)
-  var remainder = vectors.normalize(edit vector)
-  for _ in 0..max_passes {
-    weights = vectors.components(vector, others)
-      .map(part => if part.abs() > negligible { -part } else { 0.0 })
-    if weights.all(weight => weight == 0.0) { return remainder }
-    vectors.add_combination(edit vector, weights, others)
-    fraction = vectors.normalize(edit vector)
-    remainder *= fraction
-    if fraction >= clean_fraction { return remainder }
-  }
-
-  0.0
-}
+fn vectors_of(pairs: [Pair]) -> List<[F64]> { pairs.map(found => found.vector[..]) }
 
 fn borrow_all(lists: [List<F64>]) -> List<[F64]> { lists.map(list => list[..]) }

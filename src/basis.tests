@@ -27,7 +27,11 @@ fn Basis.expect_sound(self, diagonal: [F64]) {
   }
 }
 
-type Step = grow | grow_fully | restart(u8) | lock | start_afresh | start_from_first
+fn Basis.grow_on(edit self, diagonal: [F64]) {
+  @set_next(@grow((x, edit y) => stretch(diagonal, x, edit y)))
+}
+
+type Step = grow | grow_fully | restart(u8) | lock | start_from_noise | start_from_first
 
 // With so few different values, the products soon lead nowhere new.
 test "any steps leave the basis sound" (steps: List<Step>, values: [u8; 8], room: u8) {
@@ -35,13 +39,15 @@ test "any steps leave the basis sound" (steps: List<Step>, values: [u8; 8], room
   var basis = Basis.new(List.filled(8, 1.0), 2 + Int(room % 8))
   for step in steps {
     match step {
-      :grow => if basis.can_grow() { basis.grow((x, edit y) => stretch(diagonal, x, edit y)) }
-      :grow_fully => while basis.can_grow() {
-        basis.grow((x, edit y) => stretch(diagonal, x, edit y))
-      }
+      :grow => if basis.can_grow_without_restart() { basis.grow_on(diagonal) }
+      :grow_fully => while basis.can_grow_without_restart() { basis.grow_on(diagonal) }
       :restart(kept) => basis.restart(basis.ritz_pairs().first_items(kept % 8))
-      :start_afresh => if basis.locked.size < min(8, basis.limit) { basis.start_afresh() }
-      :start_from_first => if not basis.active.is_empty() { basis.start_from_first() }
+      :start_from_noise => if basis.locked.size < min(8, basis.limit) {
+        basis.start_from_next_plus_noise()
+      }
+      :start_from_first => if basis.active.first() is some(first) {
+        basis.start_from(basis.straighten(first, []))
+      }
       :lock => if not basis.active.is_empty() {
         basis.restart(basis.ritz_pairs())
         measured = Pair.measure((x, edit y) => stretch(diagonal, x, edit y), basis.active[0])
@@ -56,7 +62,7 @@ test "any steps leave the basis sound" (steps: List<Step>, values: [u8; 8], room
 test "a Ritz pair's estimate is its residual" {
   diagonal = List.filled_by(30, i => F64(i))
   var basis = Basis.new(List.filled(30, each(5e-324, 1.0, 1e308)), 6)
-  while basis.can_grow() { basis.grow((x, edit y) => stretch(diagonal, x, edit y)) }
+  while basis.can_grow_without_restart() { basis.grow_on(diagonal) }
   expect basis.size() == 6 and basis.ritz_pairs().size == 5
 
   for ritz in basis.ritz_pairs() {
@@ -71,7 +77,7 @@ test "a Ritz pair's estimate is its residual" {
 test "a fresh start leans toward neither the old one, the ones nor any stretch of items" {
   size = 2000
   var basis = Basis.new([1.0] + List.filled(size - 1, 0.0), 3)
-  basis.start_afresh()
+  basis.start_from_next_plus_noise()
   fresh = basis.next else panic("a fresh start has a next vector")
 
   expect fresh[0].abs() < 0.1
@@ -134,7 +140,7 @@ test "any steps leave the basis perpendicular through M" (
         basis.set_next(next)
       }
       :restart(kept) => basis.restart(basis.ritz_pairs().first_items(kept % 8))
-      :start_afresh => if not basis.is_full() { basis.start_from(none) }
+      :start_from_noise => if not basis.is_full() { basis.start_from_noise() }
       :start_from_first => if basis.active.first() is some(first) { basis.start_from(first) }
       :lock => if basis.active.first() is some(first) {
         measured = refine(

@@ -12,17 +12,14 @@ pub const most_calls = 6
 // This leaves room for the sums that finding the Ritz pairs forms.
 const largest_projection = 1e305
 
-// Whether the locked and active vectors leave no room for a next one.
-pub fn Basis.is_full(self) -> Bool { @locked.size + @active.size >= min(@dimension, @limit) }
-
 // Until the next vector has a part in the equation, it can be any vector that isn't zero.
 fn Basis.is_coupled(self) -> Bool { @coupling.any(weight => weight != 0.0) }
 
 // Takes one Lanczos step, or draws noise if there's no next vector. If a call fails, the step can
 // be tried again.
 //
-// It returns its work vector, for `set_next`. If the basis is full, it has to be restarted first.
-// So the least limit has room to keep a Ritz pair on each side of the target.
+// It returns its work vector, for `set_next`. So a step may fill the basis, and the least limit has
+// room to keep a Ritz pair on each side of the target.
 pub fn Basis.grow_with_mass<E>(
   edit self,
   functions: fn(Function, [F64], edit [F64]) fails E,
@@ -78,28 +75,6 @@ fn Basis.draw<E>(
 
   @rng = rng
   noise
-}
-
-pub fn Basis.set_next(edit self, take next: List<F64>?) {
-  require next is none or not @is_full()
-
-  @next = next
-}
-
-// Drops the active vectors, and starts again from the given one, or else from noise.
-pub fn Basis.start_from(edit self, take start: List<F64>?) {
-  @restart([])
-  @set_next(start)
-}
-
-// For an eigenvector of A with the given value, this is its part along one of the active vectors
-// over its part along the next vector. The equation above Basis fixes that, whether or not there is
-// such an eigenvector. `ritz_pairs` has to be all of them.
-pub fn Basis.part_ratio(self, ritz_pairs: [Ritz], value: F64, at: Size) -> F64 {
-  ritz_pairs
-    .filter(ritz => ritz.estimate > 0.0)
-    .sum(ritz => ritz.weights[at] * vectors.dot(@coupling, ritz.weights) / (value - ritz.value))
-    .abs()
 }
 
 // Applies A to a Ritz pair's vector, and measures the result. The vector itself still has traces
@@ -189,5 +164,3 @@ fn separate<E>(
 
   0.0
 }
-
-fn vectors_of(pairs: [Pair]) -> List<[F64]> { pairs.map(found => found.vector[..]) }

@@ -129,7 +129,7 @@ pub fn ModeSearch.converged_at(self, tolerance: F64) -> [Pair] {
 fn ModeSearch.is_on_fresh_search(self) -> Bool { @is_guarded and @vacancies() == 1 }
 
 fn ModeSearch.start_afresh(edit self) {
-  @basis.start_from(none)
+  @basis.start_from_noise()
   @doubts = [1.0, 1.0]
   @rival_residual = 0.0
   @candidates = 0

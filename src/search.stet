@@ -117,7 +117,7 @@ fn Search.quota(self) -> Int {
 fn Search.is_on_last_pair(self) -> Bool { @basis.locked.size == @quota() and @vacancies() > 0 }
 
 fn Search.start_afresh(edit self) {
-  @basis.start_afresh()
+  @basis.start_from_next_plus_noise()
   @candidates = 0
   @schedule_review()
 }
@@ -149,11 +149,11 @@ pub fn Search.step<E>(edit self, multiply: fn([F64], edit [F64]) fails E) {
   if not @is_reseeded and @is_on_last_pair() and not @basis.active.is_empty() { @reseed() }
 
   // This only happens when the candidates spanned all the space that's left, and one fell short.
-  if not @basis.can_grow() { @basis.restart(@ranked()[..@basis.active.size - 1]) }
+  if not @basis.can_grow_without_restart() { @basis.restart(@ranked()[..@basis.active.size - 1]) }
 
-  @basis.grow(multiply)
+  @basis.set_next(@basis.grow(multiply))
   @steps += 1
-  if not @basis.can_grow() or @basis.active.size >= @review_at { @review() }
+  if not @basis.can_grow_without_restart() or @basis.active.size >= @review_at { @review() }
 }
 
 // Takes a step of the lookout. A Ritz value carries the projection's errors, so a rival that seems
@@ -166,7 +166,7 @@ fn Search.look_out<E>(edit self, multiply: fn([F64], edit [F64]) fails E) {
   claim every finished in @basis.locked { finished.is_among(old @basis.locked) }
 
   if @lookout.needs_steps(@request.tolerance) {
-    next = @basis.grow_active(multiply)
+    next = @basis.grow(multiply)
     is_last = @lookout.count_step(added: 1, calls: 1)
     if is_last or @basis.is_full() or @basis.active.size >= @review_at { @review_lookout() }
     return @basis.set_next(next)
@@ -333,7 +333,7 @@ fn Search.review(edit self) {
   @candidates = ranked[..lockable].find_where(ritz => ritz.estimate > threshold) else lockable
   @break_stall(ranked[0])
 
-  if @candidates > 0 or not @basis.can_grow() { @restart(ranked, @wanted_count()) }
+  if @candidates > 0 or not @basis.can_grow_without_restart() { @restart(ranked, @wanted_count()) }
   @schedule_review()
 }
 
@@ -439,7 +439,7 @@ fn Search.polish(edit self, residual: F64) {
   @candidates = 0
   @polished_from = residual
   @polished_at = @steps
-  @basis.start_from_first()
+  @basis.start_from(@basis.straighten(@basis.active[0], []))
   @schedule_review()
 }
 
