@@ -82,8 +82,8 @@ pub fn Solution.resume<E>(edit self, multiply: fn([F64], edit [F64]) fails E, bu
   claim @products() == old @products() + pair.apply.calls.size
   claim if succeeds and @missing > 0 { @products() == old @products() + budget }
   claim if fails { identical(@pairs, old @pairs) and @missing == old @missing }
-  claim pair.are_measured(@state.basis.locked, old @state.basis.locked)
-  claim if succeeds { pair.are_measured(@pairs, old @state.basis.locked) }
+  claim pair.are_measured(@state.basis.locked_pairs(), old @state.basis.locked_pairs())
+  claim if succeeds { pair.are_measured(@pairs, old @state.basis.locked_pairs()) }
 
   // The search only hears of a new tolerance now, so a change that was taken back costs nothing.
   @state.set_tolerance(@tolerance)
@@ -95,7 +95,7 @@ pub fn Solution.resume<E>(edit self, multiply: fn([F64], edit [F64]) fails E, bu
     // Each step spends exactly one product.
     invariant left >= 0 and @products() + left == old @products() + budget
     invariant pair.apply.calls.size + left == budget
-    invariant pair.are_measured(@state.basis.locked, old @state.basis.locked)
+    invariant pair.are_measured(@state.basis.locked_pairs(), old @state.basis.locked_pairs())
     decreases left
 
     @product_count += 1
@@ -105,7 +105,7 @@ pub fn Solution.resume<E>(edit self, multiply: fn([F64], edit [F64]) fails E, bu
 
   guesses = @state.measure_guesses(multiply, edit @product_count, min(@state.guess_count(), left))
   prove guesses.count(found => found.is_converged) == 0
-  converged = @state.converged()
+  converged = @state.converged().map(held => held.pair)
   prove converged.count(found => found.is_converged) == converged.size
   @pairs = in_order(converged, guesses, @state.request.end)
   @missing = @state.missing()
@@ -134,13 +134,14 @@ pub fn Solution.set_tolerance(edit self, tolerance: F64) fails BadRequest {
   @tolerance = tolerance
 }
 
-fn in_order(locked: [Pair], take guesses: List<Pair>, end: End) -> List<Pair> {
-  claim is_permutation(result, old guesses + locked)
+fn in_order(take locked: List<Pair>, take guesses: List<Pair>, end: End) -> List<Pair> {
+  claim is_permutation(result, old guesses + old locked)
   claim is_sorted_from(end, result)
   claim result.count(found => found.is_converged)
-    == (old guesses).count(found => found.is_converged) + locked.count(found => found.is_converged)
+    == (old guesses).count(found => found.is_converged)
+      + (old locked).count(found => found.is_converged)
 
-  guesses.extend(locked)
+  guesses.append(locked)
   guesses.sort_by(found => -end.extremity(found.value))
   guesses
 }
@@ -176,4 +177,4 @@ pub fn Solution.basis_size(self) -> Int {
   @state.basis.size()
 }
 
-internal spec fn Solution.locked(self) -> [Pair] { @state.basis.locked }
+internal spec fn Solution.locked(self) -> [Pair] { @state.basis.locked_pairs() }

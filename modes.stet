@@ -65,7 +65,7 @@ pub fn find_modes<E>(
   }
 
   claim if succeeds {
-    every found in result.state.basis.locked { pair.was_measured_as_mode(found) }
+    every found in result.state.basis.locked_pairs() { pair.was_measured_as_mode(found) }
   }
 
   state = ModeSearch.new(start, wanted)
@@ -88,8 +88,10 @@ pub fn Modes.resume<E>(
   claim structure.apply.calls.size <= budget
   claim @calls().has_counted_since(old @calls())
   claim if fails { identical(@pairs, old @pairs) and @missing == old @missing }
-  claim pair.are_measured_as_modes(@state.basis.locked, old @state.basis.locked)
-  claim if succeeds { pair.are_measured_as_modes(@pairs, old @state.basis.locked) }
+  claim pair.are_measured_as_modes(@state.basis.locked_pairs(), old @state.basis.locked_pairs())
+  claim if succeeds {
+    pair.are_measured_as_modes(@pairs, old @state.basis.locked_pairs())
+  }
 
   @advance(
     (function, x, edit y) => structure.call_named(stiffness, mass, solve, function, x, edit y),
@@ -103,8 +105,10 @@ fn Modes.advance<E>(edit self, functions: fn(Function, [F64], edit [F64]) fails 
   claim structure.apply.calls.size <= budget
   claim @calls().has_counted_since(old @calls())
   claim if fails { identical(@pairs, old @pairs) and @missing == old @missing }
-  claim pair.are_measured_as_modes(@state.basis.locked, old @state.basis.locked)
-  claim if succeeds { pair.are_measured_as_modes(@pairs, old @state.basis.locked) }
+  claim pair.are_measured_as_modes(@state.basis.locked_pairs(), old @state.basis.locked_pairs())
+  claim if succeeds {
+    pair.are_measured_as_modes(@pairs, old @state.basis.locked_pairs())
+  }
 
   @state.set_tolerance(@tolerance)
 
@@ -114,7 +118,10 @@ fn Modes.advance<E>(edit self, functions: fn(Function, [F64], edit [F64]) fails 
   while @state.missing() > 0 {
     invariant @calls().has_counted_since(old @calls())
     invariant structure.apply.calls.size <= budget
-    invariant pair.are_measured_as_modes(@state.basis.locked, old @state.basis.locked)
+    invariant pair.are_measured_as_modes(
+      @state.basis.locked_pairs(),
+      old @state.basis.locked_pairs(),
+    )
 
     kept_back = min(@state.guess_count(), budget / 2 / basis.most_calls)
     if @steps_until(limit) <= kept_back { break }
@@ -123,7 +130,7 @@ fn Modes.advance<E>(edit self, functions: fn(Function, [F64], edit [F64]) fails 
 
   guesses = @state.measure_guesses(functions, min(@state.guess_count(), @steps_until(limit)))
   prove guesses.count(found => found.is_converged) == 0
-  converged = @state.converged()
+  converged = @state.converged().map(held => held.pair)
   prove converged.count(found => found.is_converged) == converged.size
   @pairs = in_order(converged, guesses, :smallest)
   @missing = @state.missing()
@@ -164,4 +171,4 @@ pub fn Modes.basis_size(self) -> Int {
   @state.basis.size()
 }
 
-internal spec fn Modes.locked(self) -> [Pair] { @state.basis.locked }
+internal spec fn Modes.locked(self) -> [Pair] { @state.basis.locked_pairs() }

@@ -7,7 +7,7 @@ part basis_without_mass, basis_with_mass
 
 import random
 import ./dense
-import ./pair { MeasuredMode, Pair }
+import ./pair { LockedPair, MeasuredMode, Pair }
 import ./structure { BadAnswer, Calls, Function }
 import ./vectors
 
@@ -20,9 +20,7 @@ pub type Basis {
   pub readonly dimension: Size,
   pub readonly limit: Size,
   // Finished pairs. They never change, and all the other vectors are kept perpendicular to them.
-  pub readonly locked: List<Pair> = [],
-  // For each locked pair, what its residual would be without rounding.
-  pub readonly estimates: List<F64> = [],
+  pub readonly locked: List<LockedPair> = [],
   pub readonly active: List<List<F64>> = [],
   // The vector to multiply next. It's none if the last product led nowhere new.
   next: List<F64>?,
@@ -52,6 +50,12 @@ pub fn Basis.new(start: [F64], limit: Size) -> Basis {
 
 // How many vectors it holds.
 pub fn Basis.size(self) -> Int { @locked.size + @active.size + Int(@next is not none) }
+
+pub spec fn Basis.locked_pairs(self) -> [Pair] { @locked.map(held => held.pair) }
+
+pub spec fn Basis.has_locked_nothing_since(self, before: Basis) -> Bool {
+  every finished in @locked_pairs() { finished.is_among(before.locked_pairs()) }
+}
 
 // Whether the locked and active vectors leave no room for a next one.
 pub fn Basis.is_full(self) -> Bool { @locked.size + @active.size >= min(@dimension, @limit) }
@@ -124,15 +128,11 @@ pub fn Basis.lock_first(edit self, take finished: Pair, estimate: F64) {
   _ = @coupling.remove(0)
   _ = @projection.remove(0)
   for edit row in @projection { _ = row.remove(0) }
-  @locked.push(finished)
-  @estimates.push(estimate)
+  @locked.push(LockedPair { pair: finished, estimate })
 }
 
 // Gives a locked pair's direction back to the search.
-pub fn Basis.unlock(edit self, at: Size) {
-  _ = @locked.remove(at)
-  _ = @estimates.remove(at)
-}
+pub fn Basis.unlock(edit self, at: Size) { _ = @locked.remove(at) }
 
 // Unlocks the pairs from `first` on, and returns one vector to start again from. They can't simply
 // rejoin the active vectors, since locking dropped their part of the equation above Basis.
@@ -149,11 +149,10 @@ pub fn Basis.unlock_from(
 ) -> List<F64> {
   require first < @locked.size
 
-  @estimates.truncate(first)
   var blend = List.filled(@dimension, 0.0), allowed = harmless
   for unlocked in @locked.split_off(first) {
-    vectors.add_multiple(edit blend, 1.0 + @rng.float(), unlocked.vector)
-    allowed = max(allowed, unlocked.residual)
+    vectors.add_multiple(edit blend, 1.0 + @rng.float(), unlocked.pair.vector)
+    allowed = max(allowed, unlocked.pair.residual)
   }
 
   var weights = List.filled(@active.size, 0.0)
@@ -178,6 +177,8 @@ pub fn Basis.reseed(edit self) {
 
 // A pass that leaves this much of a vector has left it perpendicular, to within rounding.
 const clean_fraction = 0.7
+
+fn locked_vectors(locked: [LockedPair]) -> List<[F64]> { locked.map(held => held.pair.vector[..]) }
 
 fn vectors_of(pairs: [Pair]) -> List<[F64]> { pairs.map(found => found.vector[..]) }
 

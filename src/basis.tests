@@ -4,7 +4,7 @@ fn stretch(diagonal: [F64], x: [F64], edit y: [F64]) {
 
 // Checks that the vectors are perpendicular, and the equation that's given above the type.
 fn Basis.expect_sound(self, diagonal: [F64]) {
-  var held = @locked.map(finished => finished.vector) + @active
+  var held = @locked.map(finished => finished.pair.vector) + @active
   if @next is some(next) { held.push(next) }
   expect held.size == @size() and held.size <= @limit
   for i, a in held {
@@ -20,7 +20,11 @@ fn Basis.expect_sound(self, diagonal: [F64]) {
 
     if @next is some(next) { vectors.add_multiple(edit rest, -@coupling[i], next) }
     for finished in @locked {
-      vectors.add_multiple(edit rest, -vectors.dot(rest, finished.vector), finished.vector)
+      vectors.add_multiple(
+        edit rest,
+        -vectors.dot(rest, finished.pair.vector),
+        finished.pair.vector,
+      )
     }
 
     expect vectors.length(rest) <= 1e-12
@@ -97,7 +101,7 @@ fn divide_or_weigh(values: [F64], masses: [F64], function: Function, x: [F64], e
 }
 
 fn Basis.expect_perpendicular_through(self, masses: [F64]) {
-  var held = @locked.map(finished => finished.vector) + @active
+  var held = @locked.map(finished => finished.pair.vector) + @active
   if @is_coupled() and @next is some(next) { held.push(next) }
   for i, a in held {
     var weighed = List.filled(@dimension, 0.0)
@@ -112,7 +116,11 @@ fn Basis.expect_along_locked(self, take vector: List<F64>, masses: [F64]) {
   var weighed = List.filled(@dimension, 0.0)
   stretch(masses, vector, edit weighed)
   for finished in @locked {
-    vectors.add_multiple(edit vector, -vectors.dot(weighed, finished.vector), finished.vector)
+    vectors.add_multiple(
+      edit vector,
+      -vectors.dot(weighed, finished.pair.vector),
+      finished.pair.vector,
+    )
   }
 
   expect vectors.length(vector) <= 1e-12

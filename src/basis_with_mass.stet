@@ -32,7 +32,7 @@ pub fn Basis.grow_with_mass<E>(
   claim identical(@locked, old @locked) and @limit == old @limit
 
   var newest = @next else return @draw(functions, edit calls)
-  earlier = vectors_of(@locked) + borrow_all(@active)
+  earlier = locked_vectors(@locked) + borrow_all(@active)
   if not @is_coupled() and separate(functions, edit calls, edit newest, earlier) == 0.0 {
     @next = none
     return none
@@ -86,7 +86,7 @@ pub fn refine<E>(
   functions: fn(Function, [F64], edit [F64]) fails E,
   edit calls: Calls,
   vector: [F64],
-  converged: [Pair],
+  converged: [LockedPair],
   guesses: [Pair],
 ) -> MeasuredMode? {
   claim structure.apply.calls.size <= most_calls
@@ -99,7 +99,7 @@ pub fn refine<E>(
   var solution = structure.apply(functions, edit calls, :solver, weighed)
 
   // A second pass is seldom needed, but it gives a measurement a price that a budget can plan for.
-  others = vectors_of(converged) + vectors_of(guesses)
+  others = locked_vectors(converged) + vectors_of(guesses)
   if separate(functions, edit calls, edit solution, others, least_passes: 2) == 0.0 { return none }
   Pair.measure_mode(functions, edit calls, solution)
 }

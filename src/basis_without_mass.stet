@@ -30,7 +30,7 @@ pub fn Basis.grow<E>(edit self, multiply: fn([F64], edit [F64]) fails E) -> List
   @coupling = List.filled(@active.size, 0.0)
 
   if @locked.size + @active.size >= @dimension { return none }
-  remainder = orthonormalize(edit product, @locked, @active)
+  remainder = orthonormalize(edit product, locked_vectors(@locked) + borrow_all(@active))
   @coupling[@active.size - 1] = remainder
   if remainder > 0.0 { product } else { none }
 }
@@ -39,7 +39,8 @@ pub fn Basis.grow<E>(edit self, multiply: fn([F64], edit [F64]) fails E) -> List
 // that go out with it. It nearly is already, but every restart adds a rounding error.
 pub fn Basis.straighten(self, take vector: List<F64>, guesses: [Pair]) -> List<F64> {
   // If nothing were left of it, its residual would be 0, and it would pass for a converged pair.
-  left = orthonormalize(edit vector, @locked, []) * orthonormalize(edit vector, guesses, [])
+  left = orthonormalize(edit vector, locked_vectors(@locked))
+    * orthonormalize(edit vector, vectors_of(guesses))
   if not (left > 0.0) { panic("an active vector has a direction of its own") }
   vector
 }
@@ -61,7 +62,7 @@ const max_draws = 100
 fn Basis.add_noise(edit self, edit vector: [F64]) {
   for _ in 0..max_draws {
     for edit x in vector { x += 2.0 * @rng.float() - 1.0 }
-    if orthonormalize(edit vector, @locked, @active) > 0.0 { return }
+    if orthonormalize(edit vector, locked_vectors(@locked) + borrow_all(@active)) > 0.0 { return }
   }
 
   panic("random vectors don't all lie in a proper subspace")
@@ -75,8 +76,7 @@ const negligible = 4e-16
 
 // Makes a vector perpendicular to the others and of length 1, and returns the length of the part of
 // it that was perpendicular. If that's 0, the vector is of no use.
-fn orthonormalize(edit vector: [F64], pairs: [Pair], active: [List<F64>]) -> F64 {
-  others = vectors_of(pairs) + borrow_all(active)
+fn orthonormalize(edit vector: [F64], others: [[F64]]) -> F64 {
   var remainder = vectors.normalize(edit vector)
   for _ in 0..max_passes {
     weights = vectors.components(vector, others)

@@ -9,7 +9,7 @@
 
 import ./basis { Basis, Ritz }
 import ./lookout { Lookout }
-import ./pair { MeasuredMode, Pair }
+import ./pair { LockedPair, MeasuredMode, Pair }
 import ./request { ModeRequest, Request }
 import ./search
 import ./structure { Calls, Function }
@@ -82,12 +82,12 @@ pub type ModeSearch {
   claim @basis.limit <= (@request.basis_limit else (2 * @request.count + 20))
   claim @basis.locked.size <= @request.count
   claim every finished in @basis.locked {
-    finished.is_converged and finished.residual <= @request.tolerance
+    finished.pair.is_converged and finished.pair.residual <= @request.tolerance
   }
   // The search only ends on a pair that beats none of the others.
   claim if @basis.locked.size == @request.count {
     every i in 0..@request.count - 1 {
-      not beats(@request, @basis.locked[@request.count - 1].value, @basis.locked[i].value)
+      not beats(@request, @basis.locked[@request.count - 1].pair.value, @basis.locked[i].pair.value)
     }
   }
 
@@ -117,10 +117,10 @@ pub fn ModeSearch.missing(self) -> Int {
 // How many more pairs have to be locked.
 fn ModeSearch.vacancies(self) -> Int { @request.count - @basis.locked.size }
 
-pub fn ModeSearch.converged(self) -> [Pair] { @basis.locked[..@request.count - @missing()] }
+pub fn ModeSearch.converged(self) -> [LockedPair] { @basis.locked[..@request.count - @missing()] }
 
 // The pairs that would count as converged after `set_tolerance`.
-pub fn ModeSearch.converged_at(self, tolerance: F64) -> [Pair] {
+pub fn ModeSearch.converged_at(self, tolerance: F64) -> [LockedPair] {
   kept = @kept_at(tolerance)
   is_held_back = kept.size == @request.count and not @lookout.is_over(tolerance)
   if is_held_back { kept[..kept.size - 1] } else { kept }
@@ -150,7 +150,7 @@ pub fn ModeSearch.step<E>(edit self, functions: fn(Function, [F64], edit [F64]) 
   claim structure.apply.calls.size <= basis.most_calls
   claim @calls.has_counted_since(old @calls)
   claim identical(@request, old @request)
-  claim pair.are_measured_as_modes(@basis.locked, old @basis.locked)
+  claim pair.are_measured_as_modes(@basis.locked_pairs(), old @basis.locked_pairs())
 
   if @vacancies() == 0 { return @look_out(functions) }
   if @candidates > 0 {
@@ -178,7 +178,7 @@ fn ModeSearch.look_out<E>(edit self, functions: fn(Function, [F64], edit [F64]) 
   claim structure.apply.calls.size <= basis.most_calls
   claim @calls.has_counted_since(old @calls)
   claim identical(@request, old @request)
-  claim every finished in @basis.locked { finished.is_among(old @basis.locked) }
+  claim @basis.has_locked_nothing_since(old @basis)
 
   if @lookout.needs_steps(@request.tolerance) {
     (size_before, calls_before) = (@basis.active.size, @calls.total())
@@ -197,10 +197,10 @@ fn ModeSearch.look_out<E>(edit self, functions: fn(Function, [F64], edit [F64]) 
 
 // If the rival does lead, the search for the last pair goes on from the lookout's vectors.
 fn ModeSearch.judge_rival(edit self, value: F64) {
-  claim every finished in @basis.locked { finished.is_among(old @basis.locked) }
+  claim @basis.has_locked_nothing_since(old @basis)
 
   last = @request.count - 1
-  @lookout.set_lead(@request.distance(@basis.locked[last].value) - @request.distance(value))
+  @lookout.set_lead(@request.distance(@basis.locked[last].pair.value) - @request.distance(value))
   if @lookout.has_rival(@request.tolerance) {
     @basis.unlock(last)
     @review_at = 0
@@ -217,20 +217,20 @@ fn ModeSearch.review_lookout(edit self) {
 }
 
 // The locked pairs that `set_tolerance` would keep, as in search.stet.
-fn ModeSearch.kept_at(self, tolerance: F64) -> [Pair] {
+fn ModeSearch.kept_at(self, tolerance: F64) -> [LockedPair] {
   locked = @basis.locked[..]
   if tolerance >= @request.tolerance { return locked }
 
   wanted = ModeRequest { ..@request, tolerance }.plain()
-  kept = search.count_lockable(wanted, locked, @basis.estimates, magnitude: 0.0)
+  kept = search.count_lockable(wanted, locked, magnitude: 0.0)
   if kept < wanted.count { return locked[..kept] }
 
   // Only the estimate rules out a hidden mode. A heavy pair's residual hardly shows a light one.
-  last = locked[kept - 1]
-  estimate = max(@basis.estimates[kept - 1], @rival_residual)
+  last = locked[kept - 1].pair
+  estimate = max(locked[kept - 1].estimate, @rival_residual)
   is_settled = max(last.residual, estimate) <= search.locking_threshold(wanted)
-    and not locked.any(finished => {
-      @request.distance(last.value) < @request.distance(finished.value) - search.tie_margin(wanted)
+    and not locked.any(held => {
+      @request.distance(last.value) < @request.distance(held.pair.value) - search.tie_margin(wanted)
     })
 
   if is_settled { locked } else { locked[..kept - 1] }
@@ -239,7 +239,7 @@ fn ModeSearch.kept_at(self, tolerance: F64) -> [Pair] {
 // A looser tolerance undoes nothing, and the next review acts on it.
 pub fn ModeSearch.set_tolerance(edit self, tolerance: F64) {
   claim identical(@request, ModeRequest { ..old @request, tolerance })
-  claim every finished in @basis.locked { finished.is_among(old @basis.locked) }
+  claim @basis.has_locked_nothing_since(old @basis)
   claim @calls == old @calls
   claim if 0.0 < tolerance and tolerance == old @request.tolerance { identical(self, old self) }
 
@@ -316,7 +316,7 @@ pub fn ModeSearch.measure_guesses<E>(
     invariant @calls.has_counted_since(old @calls)
 
     vector = if @vacancies() == 0 {
-      copy @basis.locked[@request.count - 1].vector
+      copy @basis.locked[@request.count - 1].pair.vector
     } else {
       @basis.vector_of(ranked[done])
     }
@@ -347,7 +347,7 @@ fn ModeSearch.contenders(self) -> List<Ritz> {
 
 // Restarts the basis if it's full, or if it has pairs to lock.
 fn ModeSearch.review(edit self) {
-  claim every finished in @basis.locked { finished.is_among(old @basis.locked) }
+  claim @basis.has_locked_nothing_since(old @basis)
 
   var ranked = @ranked()
   @unlock_outranked(ranked.map(ritz => clear_lead / ritz.value.abs()), @request.tolerance)
@@ -428,18 +428,18 @@ fn ModeSearch.schedule_review(edit self) {
 // place. The rivals are given as their distances from the target.
 fn ModeSearch.unlock_outranked(edit self, rivals: [F64], margin: F64) {
   claim identical(@request, old @request) and @basis.locked.size <= old @basis.locked.size
-  claim every finished in @basis.locked { finished.is_among(old @basis.locked) }
+  claim @basis.has_locked_nothing_since(old @basis)
   claim if @vacancies() == 1 {
-    every finished in @basis.locked {
+    every finished in @basis.locked_pairs() {
       every rival in rivals { not (rival < @request.distance(finished.value) - margin) }
     }
   }
 
   wanted = @request
-  while @basis.locked.find_max_by(finished => wanted.distance(finished.value)) is some(worst) {
+  while @basis.locked.find_max_by(held => wanted.distance(held.pair.value)) is some(worst) {
     decreases @basis.locked.size
 
-    bar = wanted.distance(@basis.locked[worst].value) - margin
+    bar = wanted.distance(@basis.locked[worst].pair.value) - margin
     if rivals.count(rival => rival < bar) < @vacancies() { return }
     @basis.unlock(worst)
     @is_guarded = true
@@ -449,8 +449,8 @@ fn ModeSearch.unlock_outranked(edit self, rivals: [F64], margin: F64) {
 fn ModeSearch.try_to_lock(edit self, take refined: MeasuredMode?) {
   require @vacancies() > 0
 
-  claim every found in @basis.locked {
-    found.is_among(old @basis.locked)
+  claim every found in @basis.locked_pairs() {
+    found.is_among(old @basis.locked_pairs())
       or ((old refined) is some(mode)
         and identical(some(found), mode.pair.converged(@request.tolerance)))
   }
@@ -535,7 +535,7 @@ fn ModeSearch.unlock_blockers(
   stiffness_product: [F64],
   weight: F64,
 ) -> Bool {
-  claim every finished in @basis.locked { finished.is_among(old @basis.locked) }
+  claim @basis.has_locked_nothing_since(old @basis)
 
   // Each time tightens the aim, so this ends when that's down to rounding.
   if @aim.tolerance <= F64.epsilon() * @request.distance(value) { return false }
@@ -543,9 +543,9 @@ fn ModeSearch.unlock_blockers(
   harmless = 2.0 * search.locking_threshold(@request.plain()) * (weight / @heaviest)
   before = @basis.locked.size
   for at in reverse 0..before {
-    invariant every finished in @basis.locked { finished.is_among(old @basis.locked) }
+    invariant @basis.has_locked_nothing_since(old @basis)
 
-    if vectors.dot(@basis.locked[at].vector, stiffness_product).abs() > harmless {
+    if vectors.dot(@basis.locked[at].pair.vector, stiffness_product).abs() > harmless {
       @basis.unlock(at)
     }
   }

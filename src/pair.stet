@@ -90,15 +90,18 @@ internal fn Pair.converged(take self, tolerance: F64) -> Pair? {
   if @residual <= tolerance { Pair { ..self, is_converged: true } } else { none }
 }
 
+// A finished pair. `estimate` is what its residual would be without rounding.
+pub data LockedPair { pair: Pair, estimate: F64 }
+
 // Takes the mark of convergence from each of the pairs that isn't one of those that are kept.
-pub fn unmark_all_but(edit pairs: List<Pair>, kept: [Pair]) {
+pub fn unmark_all_but(edit pairs: List<Pair>, kept: [LockedPair]) {
   claim differ_only_in_marks(pairs, old pairs)
   claim every found in pairs {
-    if found.is_converged { kept.has(found) }
+    if found.is_converged { kept.any(locked => locked.pair == found) }
   }
 
   for edit found in pairs {
-    if not kept.has(found) { found.is_converged = false }
+    if not kept.any(locked => locked.pair == found) { found.is_converged = false }
   }
 }
 

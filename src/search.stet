@@ -10,7 +10,7 @@
 
 import ./basis { Basis, Ritz }
 import ./lookout { Lookout }
-import ./pair { Pair }
+import ./pair { LockedPair, Pair }
 import ./request { Request }
 import ./vectors
 
@@ -64,12 +64,12 @@ pub type Search {
   claim @basis.limit <= (@request.basis_limit else (2 * @request.count + 20))
   claim @basis.locked.size <= @request.count
   claim every finished in @basis.locked {
-    finished.is_converged and finished.residual <= @request.tolerance
+    finished.pair.is_converged and finished.pair.residual <= @request.tolerance
   }
   // The search only ends on a pair that beats none of the others.
   claim if @basis.locked.size == @request.count and not @request.trusts_start {
     every i in 0..@request.count - 1 {
-      not beats(@request, @basis.locked[@request.count - 1].value, @basis.locked[i].value)
+      not beats(@request, @basis.locked[@request.count - 1].pair.value, @basis.locked[i].pair.value)
     }
   }
 
@@ -100,10 +100,10 @@ pub fn Search.missing(self) -> Int {
 // How many more pairs have to be locked.
 fn Search.vacancies(self) -> Int { @request.count - @basis.locked.size }
 
-pub fn Search.converged(self) -> [Pair] { @basis.locked[..@request.count - @missing()] }
+pub fn Search.converged(self) -> [LockedPair] { @basis.locked[..@request.count - @missing()] }
 
 // The pairs that would count as converged after `set_tolerance`.
-pub fn Search.converged_at(self, tolerance: F64) -> [Pair] {
+pub fn Search.converged_at(self, tolerance: F64) -> [LockedPair] {
   kept = @kept_at(tolerance)
   is_held_back = kept.size == @request.count and not @lookout.is_over(tolerance)
   if is_held_back { kept[..kept.size - 1] } else { kept }
@@ -137,7 +137,7 @@ pub fn Search.step<E>(edit self, multiply: fn([F64], edit [F64]) fails E) {
 
   claim pair.apply.calls.size == 1
   claim identical(@request, old @request)
-  claim pair.are_measured(@basis.locked, old @basis.locked)
+  claim pair.are_measured(@basis.locked_pairs(), old @basis.locked_pairs())
 
   if @vacancies() == 0 { return @look_out(multiply) }
   if @candidates > 0 {
@@ -163,7 +163,7 @@ fn Search.look_out<E>(edit self, multiply: fn([F64], edit [F64]) fails E) {
 
   claim pair.apply.calls.size == 1
   claim identical(@request, old @request)
-  claim every finished in @basis.locked { finished.is_among(old @basis.locked) }
+  claim @basis.has_locked_nothing_since(old @basis)
 
   if @lookout.needs_steps(@request.tolerance) {
     next = @basis.grow(multiply)
@@ -178,7 +178,7 @@ fn Search.look_out<E>(edit self, multiply: fn([F64], edit [F64]) fails E) {
 
 // If the rival does lead, the search for the last pair goes on from the lookout's vectors.
 fn Search.judge_rival(edit self, value: F64) {
-  claim every finished in @basis.locked { finished.is_among(old @basis.locked) }
+  claim @basis.has_locked_nothing_since(old @basis)
 
   @lookout.set_lead(@lead_of(value))
   if @lookout.has_rival(@request.tolerance) {
@@ -197,53 +197,48 @@ fn Search.review_lookout(edit self) {
 
 // How much more extreme a value is than the last pair.
 fn Search.lead_of(self, value: F64) -> F64 {
-  @request.end.extremity(value - @basis.locked[@request.count - 1].value)
+  @request.end.extremity(value - @basis.locked[@request.count - 1].pair.value)
 }
 
 // The locked pairs that `set_tolerance` would keep. Those after one that's unlocked go with it, so
 // that the fresh search still comes last.
-fn Search.kept_at(self, tolerance: F64) -> [Pair] {
+fn Search.kept_at(self, tolerance: F64) -> [LockedPair] {
   locked = @basis.locked[..]
   if tolerance >= @request.tolerance { return locked }
 
   wanted = Request { ..@request, tolerance }
-  kept = count_lockable(wanted, locked, @basis.estimates, @magnitude)
+  kept = count_lockable(wanted, locked, @magnitude)
   if kept < wanted.count { return locked[..kept] }
 
   // The last pair rules out hidden ones only as far as it has converged, and it may now beat a pair
   // that it was tied with.
-  last = locked[kept - 1]
-  is_settled = last.residual <= locking_threshold(wanted) and not locked.any(finished => {
-    wanted.end.extremity(last.value) > wanted.end.extremity(finished.value) + tie_margin(wanted)
+  last = locked[kept - 1].pair
+  is_settled = last.residual <= locking_threshold(wanted) and not locked.any(held => {
+    wanted.end.extremity(last.value) > wanted.end.extremity(held.pair.value) + tie_margin(wanted)
   })
 
   if is_settled { locked } else { locked[..kept - 1] }
 }
 
 // How many of the pairs, from the first, meet the tolerance and leave later ones room to meet it.
-internal fn count_lockable(
-  request: Request,
-  pairs: [Pair],
-  estimates: [F64],
-  magnitude: F64,
-) -> Size {
-  claim result <= pairs.size
-  claim every i in 0..result { pairs[i].residual <= request.tolerance }
+internal fn count_lockable(request: Request, locked: [LockedPair], magnitude: F64) -> Size {
+  claim result <= locked.size
+  claim every i in 0..result { locked[i].pair.residual <= request.tolerance }
 
-  for at, found in pairs {
-    if not (found.residual <= request.tolerance) { return at }
-    if crowds_later_pairs(request, pairs[..at], found.residual, estimates[at], magnitude) {
+  for at, held in locked {
+    if not (held.pair.residual <= request.tolerance) { return at }
+    if crowds_later_pairs(request, locked[..at], held.pair.residual, held.estimate, magnitude) {
       return at
     }
   }
 
-  pairs.size
+  locked.size
 }
 
 // A looser tolerance undoes nothing, and the next review acts on it.
 pub fn Search.set_tolerance(edit self, tolerance: F64) {
   claim identical(@request, Request { ..old @request, tolerance })
-  claim every finished in @basis.locked { finished.is_among(old @basis.locked) }
+  claim @basis.has_locked_nothing_since(old @basis)
   claim if 0.0 < tolerance and tolerance == old @request.tolerance { identical(self, old self) }
 
   if tolerance != @request.tolerance { @has_changed_tolerance = true }
@@ -297,7 +292,7 @@ pub fn Search.measure_guesses<E>(
     invariant guesses.size == done and pair.apply.calls.size == done
 
     vector = if @vacancies() == 0 {
-      copy @basis.locked[@request.count - 1].vector
+      copy @basis.locked[@request.count - 1].pair.vector
     } else {
       @basis.straighten(@basis.vector_of(ranked[done]), guesses)
     }
@@ -316,7 +311,7 @@ fn Search.ranked(self) -> List<Ritz> {
 
 // Restarts the basis if it's full, or if it has pairs to lock.
 fn Search.review(edit self) {
-  claim every finished in @basis.locked { finished.is_among(old @basis.locked) }
+  claim @basis.has_locked_nothing_since(old @basis)
 
   ranked = @ranked()
 
@@ -363,9 +358,9 @@ internal fn tie_margin(request: Request) -> F64 { request.tolerance / 2.0 }
 // A locked pair that enough rival values beat, by more than the margin, has no place in the quota.
 fn Search.unlock_outranked(edit self, rivals: [F64], margin: F64) {
   claim identical(@request, old @request) and @basis.locked.size <= old @basis.locked.size
-  claim every finished in @basis.locked { finished.is_among(old @basis.locked) }
+  claim @basis.has_locked_nothing_since(old @basis)
   claim if @basis.locked.size >= @quota() {
-    every finished in @basis.locked {
+    every finished in @basis.locked_pairs() {
       every rival in rivals {
         not (@request.end.extremity(rival) > @request.end.extremity(finished.value) + margin)
       }
@@ -373,11 +368,11 @@ fn Search.unlock_outranked(edit self, rivals: [F64], margin: F64) {
   }
 
   end = @request.end
-  while @basis.locked.find_min_by(finished => end.extremity(finished.value)) is some(worst) {
-    invariant every finished in @basis.locked { finished.is_among(old @basis.locked) }
+  while @basis.locked.find_min_by(held => end.extremity(held.pair.value)) is some(worst) {
+    invariant @basis.has_locked_nothing_since(old @basis)
     decreases @basis.locked.size
 
-    bar = end.extremity(@basis.locked[worst].value) + margin
+    bar = end.extremity(@basis.locked[worst].pair.value) + margin
     if @basis.locked.size + rivals.count(rival => end.extremity(rival) > bar) <= @quota() { return }
     @basis.unlock(worst)
   }
@@ -392,8 +387,8 @@ internal fn locking_threshold(request: Request) -> F64 {
 fn Search.try_to_lock(edit self, take measured: Pair) {
   require @vacancies() > 0
 
-  claim every found in @basis.locked {
-    found.is_among(old @basis.locked)
+  claim every found in @basis.locked_pairs() {
+    found.is_among(old @basis.locked_pairs())
       or identical(some(found), measured.converged(@request.tolerance))
   }
 
@@ -464,7 +459,7 @@ fn Search.is_worth_polishing(self, residual: F64, estimate: F64) -> Bool {
 // modes gives that as 0, since it can unlock the pairs that turn out to block a later one.
 internal fn crowds_later_pairs(
   request: Request,
-  locked: [Pair],
+  locked: [LockedPair],
   residual: F64,
   estimate: F64,
   magnitude: F64,
@@ -477,7 +472,7 @@ internal fn crowds_later_pairs(
     threshold
   }
 
-  together = vectors.length(locked.map(finished => finished.residual) + [residual])
+  together = vectors.length(locked.map(held => held.pair.residual) + [residual])
   has_later_pairs = locked.size + 1 < request.count
   has_later_pairs and residual > harmless and together > 0.7 * request.tolerance
 }
