@@ -6,6 +6,7 @@ pub module
 part modes
 
 import ./src/basis
+import ./src/goal { Goal }
 import ./src/mode_search { ModeSearch }
 import ./src/pair
 import ./src/request
@@ -33,9 +34,9 @@ pub type Solution {
   claim every found in @pairs {
     if found.is_converged { found.residual <= @tolerance }
   }
-  claim @missing == @state.request.count - @pairs.count(found => found.is_converged)
-  claim @pairs.size <= @state.request.count
-  claim is_sorted_from(@state.request.end, @pairs)
+  claim @missing == @state.goal.count - @pairs.count(found => found.is_converged)
+  claim @pairs.size <= @state.goal.count
+  claim if @state.goal.ranking is :from_end(end) { is_sorted_from(end, @pairs) }
 
 // Searches until it has the requested pairs, or has called `multiply` `budget` times.
 //
@@ -49,7 +50,16 @@ pub fn find<E>(
 ) -> Solution fails E | BadProduct | BadRequest {
   claim (fails BadRequest) == not can_be_met(wanted, start)
   claim can_be_met(wanted, start) or pair.apply never called
-  claim if succeeds { identical(result.state.request, wanted) }
+  claim if succeeds {
+    identical(result.state.goal, Goal {
+      count: wanted.count,
+      ranking: :from_end(wanted.end),
+      tolerance: wanted.tolerance,
+      basis_limit: wanted.basis_limit,
+      trusts_start: wanted.trusts_start,
+    })
+  }
+
   claim pair.apply.calls.size <= budget
   claim if succeeds {
     result.products() <= budget and result.products() == pair.apply.calls.size
@@ -77,7 +87,7 @@ pub fn find<E>(
 pub fn Solution.resume<E>(edit self, multiply: fn([F64], edit [F64]) fails E, budget: Size)
     fails E | BadProduct {
   claim identical(@tolerance, old @tolerance)
-  claim identical(@state.request, Request { ..old @state.request, tolerance: @tolerance })
+  claim identical(@state.goal, Goal { ..old @state.goal, tolerance: @tolerance })
   claim @products() <= old @products() + budget
   claim @products() == old @products() + pair.apply.calls.size
   claim if succeeds and @missing > 0 { @products() == old @products() + budget }
@@ -107,7 +117,7 @@ pub fn Solution.resume<E>(edit self, multiply: fn([F64], edit [F64]) fails E, bu
   prove guesses.count(found => found.is_converged) == 0
   converged = @state.converged().map(held => held.pair)
   prove converged.count(found => found.is_converged) == converged.size
-  @pairs = in_order(converged, guesses, @state.request.end)
+  @pairs = in_order(converged, guesses, @state.goal.ranking.order())
   @missing = @state.missing()
 }
 
@@ -128,7 +138,7 @@ pub fn Solution.set_tolerance(edit self, tolerance: F64) fails BadRequest {
   request.check_tolerance(tolerance)
   if tolerance < @tolerance {
     pair.unmark_all_but(edit @pairs, @state.converged_at(tolerance))
-    @missing = @state.request.count - @pairs.count(found => found.is_converged)
+    @missing = @state.goal.count - @pairs.count(found => found.is_converged)
   }
 
   @tolerance = tolerance
@@ -171,7 +181,7 @@ pub fn Solution.products(self) -> Int { @product_count }
 
 // How many vectors the basis holds now.
 pub fn Solution.basis_size(self) -> Int {
-  claim result <= (@state.request.basis_limit else (2 * @state.request.count + 20))
+  claim result <= (@state.goal.basis_limit else (2 * @state.goal.count + 20))
   claim result >= @state.basis.locked.size + @state.basis.active.size
 
   @state.basis.size()

@@ -26,8 +26,8 @@ pub type Modes {
   claim every found in @pairs {
     if found.is_converged { found.residual <= @tolerance }
   }
-  claim @missing == @state.request.count - @pairs.count(found => found.is_converged)
-  claim @pairs.size <= @state.request.count
+  claim @missing == @state.goal.count - @pairs.count(found => found.is_converged)
+  claim @pairs.size <= @state.goal.count
   claim is_sorted_from(:smallest, @pairs)
 
 // Searches until it has the requested modes, or the budget is too small for another step. The
@@ -57,7 +57,16 @@ pub fn find_modes<E>(
   claim (fails BadRequest) == not is_possible
   claim (fails BadTarget) == (is_possible and not wanted.target.is_finite())
   claim (is_possible and wanted.target.is_finite()) or structure.apply never called
-  claim if succeeds { identical(result.state.request, wanted) }
+  claim if succeeds {
+    identical(result.state.goal, Goal {
+      count: wanted.count,
+      ranking: :near(wanted.target),
+      tolerance: wanted.tolerance,
+      basis_limit: wanted.basis_limit,
+      trusts_start: wanted.trusts_start,
+    })
+  }
+
   claim structure.apply.calls.size <= budget
   claim if succeeds { result.calls().has_counted_since(Calls {}) }
   claim if succeeds {
@@ -84,7 +93,7 @@ pub fn Modes.resume<E>(
   budget: Size,
 ) fails E | BadAnswer | MassNotPositiveDefinite {
   claim identical(@tolerance, old @tolerance)
-  claim identical(@state.request, ModeRequest { ..old @state.request, tolerance: @tolerance })
+  claim identical(@state.goal, Goal { ..old @state.goal, tolerance: @tolerance })
   claim structure.apply.calls.size <= budget
   claim @calls().has_counted_since(old @calls())
   claim if fails { identical(@pairs, old @pairs) and @missing == old @missing }
@@ -101,7 +110,7 @@ pub fn Modes.resume<E>(
 
 fn Modes.advance<E>(edit self, functions: fn(Function, [F64], edit [F64]) fails E, budget: Size) {
   claim identical(@tolerance, old @tolerance)
-  claim identical(@state.request, ModeRequest { ..old @state.request, tolerance: @tolerance })
+  claim identical(@state.goal, Goal { ..old @state.goal, tolerance: @tolerance })
   claim structure.apply.calls.size <= budget
   claim @calls().has_counted_since(old @calls())
   claim if fails { identical(@pairs, old @pairs) and @missing == old @missing }
@@ -151,7 +160,7 @@ pub fn Modes.set_tolerance(edit self, tolerance: F64) fails BadRequest {
   request.check_tolerance(tolerance)
   if tolerance < @tolerance {
     pair.unmark_all_but(edit @pairs, @state.converged_at(tolerance))
-    @missing = @state.request.count - @pairs.count(found => found.is_converged)
+    @missing = @state.goal.count - @pairs.count(found => found.is_converged)
   }
 
   @tolerance = tolerance
@@ -165,7 +174,7 @@ pub fn Modes.calls(self) -> Calls { @state.calls }
 
 // How many vectors the basis holds now.
 pub fn Modes.basis_size(self) -> Int {
-  claim result <= (@state.request.basis_limit else (2 * @state.request.count + 20))
+  claim result <= (@state.goal.basis_limit else (2 * @state.goal.count + 20))
   claim result >= @state.basis.locked.size + @state.basis.active.size
 
   @state.basis.size()

@@ -8,6 +8,7 @@ part basis_without_mass, basis_with_mass
 import random
 import ./dense
 import ./pair { LockedPair, MeasuredMode, Pair }
+import ./ranking { Ranking }
 import ./structure { BadAnswer, Calls, Function }
 import ./vectors
 
@@ -145,7 +146,7 @@ pub fn Basis.unlock_from(
   first: Size,
   guesses: [Ritz],
   harmless: F64,
-  residual_of: pure fn(Ritz) -> F64,
+  ranking: Ranking,
 ) -> List<F64> {
   require first < @locked.size
 
@@ -157,7 +158,7 @@ pub fn Basis.unlock_from(
 
   var weights = List.filled(@active.size, 0.0)
   for ritz in guesses {
-    residual = residual_of(ritz)
+    residual = ranking.likely_residual(ritz)
     scale = if residual > allowed { allowed / residual } else { 1.0 }
     vectors.add_multiple(edit weights, scale * (1.0 + @rng.float()), ritz.weights)
   }

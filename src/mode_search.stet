@@ -1,16 +1,15 @@
-// The search for a structure's modes. It has the plan of search.stet, but a Ritz value here stands
-// for 1 / (value - target), so the wanted ones are those of the largest magnitude. It moves a few
-// calls at a time, and a step's outcome never depends on the budget, so it can stop between any
-// two.
+// The search for a structure's modes. It has the plan of search.stet. It moves a few calls at a
+// time, and a step's outcome never depends on the budget, so it can stop between any two.
 //
 // The wanted values lie at both ends of A's spectrum, and converging at one end says nothing about
 // the other, where a crowd of values may still hide a nearer one. So the last pair isn't locked
 // until the other side of the target has been ruled out, and the lookout watches both sides.
 
 import ./basis { Basis, Ritz }
+import ./goal { Goal }
 import ./lookout { Lookout }
 import ./pair { LockedPair, MeasuredMode, Pair }
-import ./request { ModeRequest, Request }
+import ./request { ModeRequest }
 import ./search
 import ./structure { Calls, Function }
 import ./vectors
@@ -40,7 +39,7 @@ fn side_opposite(ritz: Ritz) -> Side {
 }
 
 pub type ModeSearch {
-  pub readonly request: ModeRequest,
+  pub readonly goal: Goal,
   pub readonly basis: Basis,
   pub readonly calls: Calls = Calls {},
   // How many of the first active vectors look converged, and are waiting to be measured.
@@ -61,9 +60,8 @@ pub type ModeSearch {
   // How many steps had been taken by then, and by now. Calls won't do, since pauses add to those.
   polished_at: Int = 0,
   steps: Int = 0,
-  // The request that locking aims at. Its tolerance is tightened when locked pairs block a later
-  // one.
-  aim: Request,
+  // The tolerance that locking aims at. It's tightened when locked pairs block a later one.
+  aim: F64,
   // The greatest length of M * vector among the pairs that have been locked.
   heaviest: F64 = 0.0,
   // Whether the last pair has to come from a fresh search. Even a trusted start needs one once some
@@ -79,30 +77,30 @@ pub type ModeSearch {
   // values with this, and not with the measured value, since they share most of the solver's error.
   last_distance: F64 = 0.0,
 }
-  claim @basis.limit <= (@request.basis_limit else (2 * @request.count + 20))
-  claim @basis.locked.size <= @request.count
+  claim @basis.limit <= (@goal.basis_limit else (2 * @goal.count + 20))
+  claim @basis.locked.size <= @goal.count
   claim every finished in @basis.locked {
-    finished.pair.is_converged and finished.pair.residual <= @request.tolerance
+    finished.pair.is_converged and finished.pair.residual <= @goal.tolerance
   }
   // The search only ends on a pair that beats none of the others.
-  claim if @basis.locked.size == @request.count {
-    every i in 0..@request.count - 1 {
-      not beats(@request, @basis.locked[@request.count - 1].pair.value, @basis.locked[i].pair.value)
+  claim if @basis.locked.size == @goal.count {
+    every i in 0..@goal.count - 1 {
+      not search.beats(
+        @goal,
+        @basis.locked[@goal.count - 1].pair.value,
+        @basis.locked[i].pair.value,
+      )
     }
   }
 
-// Whether a value is nearer to the target than another, by more than half of the tolerance.
-spec fn beats(request: ModeRequest, value: F64, other: F64) -> Bool {
-  (value - request.target).abs() < (other - request.target).abs() - request.tolerance / 2.0
-}
-
 pub fn ModeSearch.new(start: [F64], request: ModeRequest) -> ModeSearch {
   request.check(start)
+  goal = Goal.for_modes(request)
   var made = ModeSearch {
-    request,
-    basis: Basis.new(start, min(request.plain().limit(), start.size)),
+    goal,
+    basis: Basis.new(start, min(goal.limit(), start.size)),
     review_at: request.count + search.review_interval,
-    aim: request.plain(),
+    aim: goal.tolerance,
     is_guarded: not request.trusts_start,
   }
 
@@ -111,18 +109,18 @@ pub fn ModeSearch.new(start: [F64], request: ModeRequest) -> ModeSearch {
 }
 
 pub fn ModeSearch.missing(self) -> Int {
-  if @vacancies() == 0 and not @lookout.is_over(@request.tolerance) { 1 } else { @vacancies() }
+  if @vacancies() == 0 and not @lookout.is_over(@goal.tolerance) { 1 } else { @vacancies() }
 }
 
 // How many more pairs have to be locked.
-fn ModeSearch.vacancies(self) -> Int { @request.count - @basis.locked.size }
+fn ModeSearch.vacancies(self) -> Int { @goal.count - @basis.locked.size }
 
-pub fn ModeSearch.converged(self) -> [LockedPair] { @basis.locked[..@request.count - @missing()] }
+pub fn ModeSearch.converged(self) -> [LockedPair] { @basis.locked[..@goal.count - @missing()] }
 
 // The pairs that would count as converged after `set_tolerance`.
 pub fn ModeSearch.converged_at(self, tolerance: F64) -> [LockedPair] {
   kept = @kept_at(tolerance)
-  is_held_back = kept.size == @request.count and not @lookout.is_over(tolerance)
+  is_held_back = kept.size == @goal.count and not @lookout.is_over(tolerance)
   if is_held_back { kept[..kept.size - 1] } else { kept }
 }
 
@@ -149,7 +147,7 @@ pub fn ModeSearch.step<E>(edit self, functions: fn(Function, [F64], edit [F64]) 
 
   claim structure.apply.calls.size <= basis.most_calls
   claim @calls.has_counted_since(old @calls)
-  claim identical(@request, old @request)
+  claim identical(@goal, old @goal)
   claim pair.are_measured_as_modes(@basis.locked_pairs(), old @basis.locked_pairs())
 
   if @vacancies() == 0 { return @look_out(functions) }
@@ -177,10 +175,10 @@ fn ModeSearch.look_out<E>(edit self, functions: fn(Function, [F64], edit [F64]) 
 
   claim structure.apply.calls.size <= basis.most_calls
   claim @calls.has_counted_since(old @calls)
-  claim identical(@request, old @request)
+  claim identical(@goal, old @goal)
   claim @basis.has_locked_nothing_since(old @basis)
 
-  if @lookout.needs_steps(@request.tolerance) {
+  if @lookout.needs_steps(@goal.tolerance) {
     (size_before, calls_before) = (@basis.active.size, @calls.total())
     next = @basis.grow_with_mass(functions, edit @calls)
     is_last = @lookout.count_step(@basis.active.size - size_before, @calls.total() - calls_before)
@@ -199,9 +197,9 @@ fn ModeSearch.look_out<E>(edit self, functions: fn(Function, [F64], edit [F64]) 
 fn ModeSearch.judge_rival(edit self, value: F64) {
   claim @basis.has_locked_nothing_since(old @basis)
 
-  last = @request.count - 1
-  @lookout.set_lead(@request.distance(@basis.locked[last].pair.value) - @request.distance(value))
-  if @lookout.has_rival(@request.tolerance) {
+  last = @goal.count - 1
+  @lookout.set_lead(@goal.distance(@basis.locked[last].pair.value) - @goal.distance(value))
+  if @lookout.has_rival(@goal.tolerance) {
     @basis.unlock(last)
     @review_at = 0
   }
@@ -211,7 +209,7 @@ fn ModeSearch.review_lookout(edit self) {
   ranked = @ranked()
   best = ranked.first() else return
   @lookout.narrow_doubt(@basis, ranked)
-  @lookout.set_lead(@last_distance - 1.0 / best.value.abs())
+  @lookout.set_lead(@last_distance - @goal.ranking.ritz_distance(best))
   if @basis.is_full() { @restart(ranked[..@kept_count(needed: 1)]) }
   @schedule_review()
 }
@@ -219,18 +217,18 @@ fn ModeSearch.review_lookout(edit self) {
 // The locked pairs that `set_tolerance` would keep, as in search.stet.
 fn ModeSearch.kept_at(self, tolerance: F64) -> [LockedPair] {
   locked = @basis.locked[..]
-  if tolerance >= @request.tolerance { return locked }
+  if tolerance >= @goal.tolerance { return locked }
 
-  wanted = ModeRequest { ..@request, tolerance }.plain()
+  wanted = @goal.at(tolerance)
   kept = search.count_lockable(wanted, locked, magnitude: 0.0)
   if kept < wanted.count { return locked[..kept] }
 
   // Only the estimate rules out a hidden mode. A heavy pair's residual hardly shows a light one.
   last = locked[kept - 1].pair
   estimate = max(locked[kept - 1].estimate, @rival_residual)
-  is_settled = max(last.residual, estimate) <= search.locking_threshold(wanted)
+  is_settled = max(last.residual, estimate) <= wanted.locking_threshold()
     and not locked.any(held => {
-      @request.distance(last.value) < @request.distance(held.pair.value) - search.tie_margin(wanted)
+      @goal.distance(last.value) < @goal.distance(held.pair.value) - wanted.tie_margin()
     })
 
   if is_settled { locked } else { locked[..kept - 1] }
@@ -238,25 +236,25 @@ fn ModeSearch.kept_at(self, tolerance: F64) -> [LockedPair] {
 
 // A looser tolerance undoes nothing, and the next review acts on it.
 pub fn ModeSearch.set_tolerance(edit self, tolerance: F64) {
-  claim identical(@request, ModeRequest { ..old @request, tolerance })
+  claim identical(@goal, Goal { ..old @goal, tolerance })
   claim @basis.has_locked_nothing_since(old @basis)
   claim @calls == old @calls
-  claim if 0.0 < tolerance and tolerance == old @request.tolerance { identical(self, old self) }
+  claim if 0.0 < tolerance and tolerance == old @goal.tolerance { identical(self, old self) }
 
-  if not (tolerance >= @request.tolerance) {
+  if not (tolerance >= @goal.tolerance) {
     @tighten(tolerance)
-  } else if tolerance > @request.tolerance {
-    @aim.tolerance = tolerance
+  } else if tolerance > @goal.tolerance {
+    @aim = tolerance
   }
 
-  @request.tolerance = tolerance
+  @goal.tolerance = tolerance
 }
 
 // Takes back what a tighter tolerance wouldn't have let the search do.
 fn ModeSearch.tighten(edit self, tolerance: F64) {
   kept = @kept_at(tolerance).size
-  threshold = search.locking_threshold(Request { ..@aim, tolerance })
-  @aim.tolerance = min(@aim.tolerance, tolerance)
+  threshold = @goal.at(tolerance).locking_threshold()
+  @aim = min(@aim, tolerance)
   has_loose_rival = @rival_residual > threshold
   if has_loose_rival {
     @doubts = [greatest_doubt, greatest_doubt]
@@ -265,10 +263,10 @@ fn ModeSearch.tighten(edit self, tolerance: F64) {
   }
 
   if kept < @basis.locked.size {
-    if kept + 1 < @request.count { @reopened_at = @steps }
+    if kept + 1 < @goal.count { @reopened_at = @steps }
     has_contenders = @vacancies() > 0 or has_loose_rival or @lookout.has_rival(tolerance)
     guesses = if has_contenders { @contenders() } else { List<Ritz>() }
-    @basis.start_from(@basis.unlock_from(kept, guesses, threshold, likely_residual))
+    @basis.start_from(@basis.unlock_from(kept, guesses, threshold, @goal.ranking))
     @candidates = 0
     @polished_from = F64.infinity()
     @schedule_review()
@@ -316,7 +314,7 @@ pub fn ModeSearch.measure_guesses<E>(
     invariant @calls.has_counted_since(old @calls)
 
     vector = if @vacancies() == 0 {
-      copy @basis.locked[@request.count - 1].pair.vector
+      copy @basis.locked[@goal.count - 1].pair.vector
     } else {
       @basis.vector_of(ranked[done])
     }
@@ -329,9 +327,7 @@ pub fn ModeSearch.measure_guesses<E>(
 }
 
 // The Ritz pairs, nearest to the target first.
-fn ModeSearch.ranked(self) -> List<Ritz> {
-  @basis.ritz_pairs().sorted_by(ritz => -ritz.value.abs())
-}
+fn ModeSearch.ranked(self) -> List<Ritz> { @goal.ranking.best_first(@basis.ritz_pairs()) }
 
 // The Ritz pairs for the missing places, and the best one on each side of the target.
 fn ModeSearch.contenders(self) -> List<Ritz> {
@@ -350,7 +346,7 @@ fn ModeSearch.review(edit self) {
   claim @basis.has_locked_nothing_since(old @basis)
 
   var ranked = @ranked()
-  @unlock_outranked(ranked.map(ritz => clear_lead / ritz.value.abs()), @request.tolerance)
+  @unlock_outranked(ranked.map(ritz => clear_lead / ritz.value.abs()), @goal.tolerance)
 
   needed = @wanted_count()
   @candidates = ranked[..needed].find_where(ritz => not @looks_converged(ritz)) else needed
@@ -386,7 +382,7 @@ fn ModeSearch.watch_other_side(edit self, edit ranked: List<Ritz>, needed: Size)
   if @candidates == @vacancies() {
     if rival is not none and @looks_converged(ranked[needed]) {
       @doubts[Int(other)] = 0.0
-      @rival_residual = max(@rival_residual, likely_residual(ranked[needed]))
+      @rival_residual = max(@rival_residual, @goal.ranking.likely_residual(ranked[needed]))
     } else {
       @candidates -= 1
     }
@@ -411,13 +407,9 @@ fn ModeSearch.narrow_doubts(edit self, ranked: [Ritz], magnitude: F64) {
   }
 }
 
-// Once it's refined, a Ritz pair's residual is about its estimate over its value squared.
 fn ModeSearch.looks_converged(self, ritz: Ritz) -> Bool {
-  magnitude = ritz.value.abs()
-  ritz.estimate <= magnitude * (search.locking_threshold(@aim) * magnitude)
+  @goal.ranking.looks_converged(ritz, @goal.at(@aim).locking_threshold())
 }
-
-fn likely_residual(ritz: Ritz) -> F64 { ritz.estimate / ritz.value.abs() / ritz.value.abs() }
 
 fn ModeSearch.schedule_review(edit self) {
   @unreviewed = 0
@@ -427,15 +419,15 @@ fn ModeSearch.schedule_review(edit self) {
 // A locked pair that enough rivals beat, by more than the margin, can't stay ahead of the last
 // place. The rivals are given as their distances from the target.
 fn ModeSearch.unlock_outranked(edit self, rivals: [F64], margin: F64) {
-  claim identical(@request, old @request) and @basis.locked.size <= old @basis.locked.size
+  claim identical(@goal, old @goal) and @basis.locked.size <= old @basis.locked.size
   claim @basis.has_locked_nothing_since(old @basis)
   claim if @vacancies() == 1 {
     every finished in @basis.locked_pairs() {
-      every rival in rivals { not (rival < @request.distance(finished.value) - margin) }
+      every rival in rivals { not (rival < @goal.distance(finished.value) - margin) }
     }
   }
 
-  wanted = @request
+  wanted = @goal
   while @basis.locked.find_max_by(held => wanted.distance(held.pair.value)) is some(worst) {
     decreases @basis.locked.size
 
@@ -452,7 +444,7 @@ fn ModeSearch.try_to_lock(edit self, take refined: MeasuredMode?) {
   claim every found in @basis.locked_pairs() {
     found.is_among(old @basis.locked_pairs())
       or ((old refined) is some(mode)
-        and identical(some(found), mode.pair.converged(@request.tolerance)))
+        and identical(some(found), mode.pair.converged(@goal.tolerance)))
   }
 
   MeasuredMode { pair: measured, stiffness_product, mass_product } = take refined else {
@@ -461,7 +453,7 @@ fn ModeSearch.try_to_lock(edit self, take refined: MeasuredMode?) {
   }
 
   weight = vectors.length(mass_product)
-  is_stuck = measured.residual > @request.tolerance and not @is_improving(measured.residual)
+  is_stuck = measured.residual > @goal.tolerance and not @is_improving(measured.residual)
   if is_stuck and @unlock_blockers(measured.value, stiffness_product, weight) {
     @polish(measured)
     @polished_from = F64.infinity()
@@ -469,14 +461,14 @@ fn ModeSearch.try_to_lock(edit self, take refined: MeasuredMode?) {
   }
 
   ritz = @basis.first_ritz()
-  estimate = likely_residual(ritz)
+  estimate = @goal.ranking.likely_residual(ritz)
   if @is_worth_polishing(measured.residual, estimate) { return @polish(measured) }
-  finished = measured.converged(@request.tolerance) else {
+  finished = measured.converged(@goal.tolerance) else {
     @candidates = 0
     return
   }
 
-  @unlock_outranked([@request.distance(finished.value)], search.tie_margin(@request.plain()))
+  @unlock_outranked([@goal.distance(finished.value)], @goal.tie_margin())
   @basis.lock_refined(finished, estimate, mass_product)
   @heaviest = max(@heaviest, weight)
   @polished_from = F64.infinity()
@@ -488,17 +480,22 @@ fn ModeSearch.try_to_lock(edit self, take refined: MeasuredMode?) {
 // A mode may hide behind the last pair, or behind the best one on the target's other side. If the
 // basis is full just after a restart, it spans the whole space, and nothing can hide.
 fn ModeSearch.post_lookout(edit self, last: Ritz) {
-  estimate = if @basis.is_full() { 0.0 } else { max(likely_residual(last), @rival_residual) }
+  estimate = if @basis.is_full() {
+    0.0
+  } else {
+    max(@goal.ranking.likely_residual(last), @rival_residual)
+  }
+
   @lookout =
     Lookout.new([last.value, -last.value], estimate, usual_step_calls * (@steps - @reopened_at))
-  @last_distance = 1.0 / last.value.abs()
+  @last_distance = @goal.ranking.ritz_distance(last)
 }
 
 // A candidate's estimate is too hopeful when the projection has errors, from many restarts or from
 // solving for a much nearer mode. Starting again from the candidate alone sheds them.
 fn ModeSearch.polish(edit self, measured: Pair) {
   // Those errors may also have put the wrong pair last.
-  if not @is_guarded and @request.count > 1 {
+  if not @is_guarded and @goal.count > 1 {
     @is_guarded = true
     if @is_on_fresh_search() { return @start_afresh() }
   }
@@ -514,9 +511,15 @@ fn ModeSearch.is_improving(self, residual: F64) -> Bool { residual < @polished_f
 
 fn ModeSearch.is_worth_polishing(self, residual: F64, estimate: F64) -> Bool {
   is_improving = @is_improving(residual)
-  if residual <= @request.tolerance {
+  if residual <= @goal.tolerance {
     return is_improving
-      and search.crowds_later_pairs(@aim, @basis.locked, residual, estimate, magnitude: 0.0)
+      and search.crowds_later_pairs(
+        @goal.at(@aim),
+        @basis.locked,
+        residual,
+        estimate,
+        magnitude: 0.0,
+      )
   }
 
   // A polish can fail by bad luck, so it's tried again whenever the search has doubled in length.
@@ -538,9 +541,9 @@ fn ModeSearch.unlock_blockers(
   claim @basis.has_locked_nothing_since(old @basis)
 
   // Each time tightens the aim, so this ends when that's down to rounding.
-  if @aim.tolerance <= F64.epsilon() * @request.distance(value) { return false }
+  if @aim <= F64.epsilon() * @goal.distance(value) { return false }
 
-  harmless = 2.0 * search.locking_threshold(@request.plain()) * (weight / @heaviest)
+  harmless = 2.0 * @goal.locking_threshold() * (weight / @heaviest)
   before = @basis.locked.size
   for at in reverse 0..before {
     invariant @basis.has_locked_nothing_since(old @basis)
@@ -551,6 +554,6 @@ fn ModeSearch.unlock_blockers(
   }
 
   if @basis.locked.size == before { return false }
-  @aim.tolerance = min(@aim.tolerance, @request.tolerance * (weight / @heaviest)) / 10.0
+  @aim = min(@aim, @goal.tolerance * (weight / @heaviest)) / 10.0
   true
 }

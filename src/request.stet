@@ -65,37 +65,28 @@ BadTarget is Shown {
   fn text(self) -> Text { "target must be finite" }
 }
 
-internal fn Request.limit(self) -> Int { @basis_limit else (2 * @count + 20) }
+internal fn limit_for(count: Int, basis_limit: Int?) -> Int { basis_limit else (2 * count + 20) }
 
 internal fn Request.check(self, start: [F64]) fails BadRequest {
+  check_common(start, @count, @tolerance, @basis_limit)
+}
+
+internal fn ModeRequest.check(self, start: [F64]) fails BadRequest | BadTarget {
+  check_common(start, @count, @tolerance, @basis_limit)
+  if not @target.is_finite() { fail BadTarget {} }
+}
+
+fn check_common(start: [F64], count: Int, tolerance: F64, basis_limit: Int?) fails BadRequest {
   if not start.all(x => x.is_finite()) { fail :start_not_finite }
   if start.all(x => x == 0.0) { fail :start_is_zero }
-  if not (1 <= @count <= start.size) { fail :count_out_of_range(start.size) }
-  check_tolerance(@tolerance)
+  if not (1 <= count <= start.size) { fail :count_out_of_range(start.size) }
+  check_tolerance(tolerance)
 
   // Improving the last pair takes its own vector, one to mix with it and the next after that.
-  least = min(@count + 2, start.size)
-  if @limit() < least { fail :basis_limit_too_small(least) }
+  least = min(count + 2, start.size)
+  if limit_for(count, basis_limit) < least { fail :basis_limit_too_small(least) }
 }
 
 pub fn check_tolerance(tolerance: F64) fails BadRequest {
   if not (0.0 < tolerance < F64.infinity()) { fail :tolerance_not_positive }
 }
-
-// The same request for the lowest pairs, which has the same limits and the same order of results.
-internal fn ModeRequest.plain(self) -> Request {
-  Request {
-    count: @count,
-    end: :smallest,
-    tolerance: @tolerance,
-    basis_limit: @basis_limit,
-    trusts_start: @trusts_start,
-  }
-}
-
-internal fn ModeRequest.check(self, start: [F64]) fails BadRequest | BadTarget {
-  @plain().check(start)
-  if not @target.is_finite() { fail BadTarget {} }
-}
-
-internal fn ModeRequest.distance(self, value: F64) -> F64 { (value - @target).abs() }

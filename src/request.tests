@@ -39,5 +39,4 @@ test "a request for modes has the same limits as any other" {
   expect ModeRequest { ..near_seven, count: 11 }.check(ones) fails :count_out_of_range(10)
   expect ModeRequest { ..near_seven, tolerance: 0.0 }.check(ones) fails :tolerance_not_positive
   expect ModeRequest { ..near_seven, basis_limit: 4 }.check(ones) fails :basis_limit_too_small(5)
-  expect near_seven.plain().limit() == 26
 }

@@ -9,6 +9,7 @@
 // vector that had almost none of the best value.
 
 import ./basis { Basis, Ritz }
+import ./goal { Goal }
 import ./lookout { Lookout }
 import ./pair { LockedPair, Pair }
 import ./request { Request }
@@ -32,7 +33,7 @@ const large_count = 10
 const most_close_reviews = 500
 
 pub type Search {
-  pub readonly request: Request,
+  pub readonly goal: Goal,
   pub readonly basis: Basis,
   // How many steps have succeeded, apart from the lookout's. The count of products is kept out of
   // the search's reach, since pauses and failures add to that.
@@ -53,39 +54,41 @@ pub type Search {
   magnitude: F64 = 0.0,
   // Whether the noise depends on the operator yet.
   is_reseeded: Bool = false,
-  // How extreme the missing pairs are known to be, from approximations that a polish threw away.
-  vouched_for: F64 = -F64.infinity(),
+  // A distance that the missing pairs are within, from approximations that a polish threw away.
+  vouched_for: F64 = F64.infinity(),
   has_changed_tolerance: Bool = false,
   // How many steps had been taken when a tighter tolerance last sent it back before the last pair.
   reopened_at: Int = 0,
   // It only counts while all the pairs are locked.
   lookout: Lookout = Lookout.over(),
 }
-  claim @basis.limit <= (@request.basis_limit else (2 * @request.count + 20))
-  claim @basis.locked.size <= @request.count
+  claim @basis.limit <= (@goal.basis_limit else (2 * @goal.count + 20))
+  claim @basis.locked.size <= @goal.count
   claim every finished in @basis.locked {
-    finished.pair.is_converged and finished.pair.residual <= @request.tolerance
+    finished.pair.is_converged and finished.pair.residual <= @goal.tolerance
   }
   // The search only ends on a pair that beats none of the others.
-  claim if @basis.locked.size == @request.count and not @request.trusts_start {
-    every i in 0..@request.count - 1 {
-      not beats(@request, @basis.locked[@request.count - 1].pair.value, @basis.locked[i].pair.value)
+  claim if @basis.locked.size == @goal.count and not @goal.trusts_start {
+    every i in 0..@goal.count - 1 {
+      not beats(@goal, @basis.locked[@goal.count - 1].pair.value, @basis.locked[i].pair.value)
     }
   }
 
-// Whether a value is more extreme than another, by more than half of the tolerance.
-spec fn beats(request: Request, value: F64, other: F64) -> Bool {
-  match request.end {
-    :largest => value > other + request.tolerance / 2.0
-    :smallest => -value > -other + request.tolerance / 2.0
+// Whether a value is better than another, by more than half of the tolerance.
+internal spec fn beats(goal: Goal, value: F64, other: F64) -> Bool {
+  match goal.ranking {
+    :from_end(:largest) => value > other + goal.tolerance / 2.0
+    :from_end(:smallest) => value < other - goal.tolerance / 2.0
+    :near(target) => (value - target).abs() < (other - target).abs() - goal.tolerance / 2.0
   }
 }
 
 pub fn Search.new(start: [F64], request: Request) -> Search {
   request.check(start)
+  goal = Goal.for_extremes(request)
   var search = Search {
-    request,
-    basis: Basis.new(start, min(request.limit(), start.size)),
+    goal,
+    basis: Basis.new(start, min(goal.limit(), start.size)),
     review_at: request.count + review_interval,
   }
 
@@ -94,24 +97,24 @@ pub fn Search.new(start: [F64], request: Request) -> Search {
 }
 
 pub fn Search.missing(self) -> Int {
-  if @vacancies() == 0 and not @lookout.is_over(@request.tolerance) { 1 } else { @vacancies() }
+  if @vacancies() == 0 and not @lookout.is_over(@goal.tolerance) { 1 } else { @vacancies() }
 }
 
 // How many more pairs have to be locked.
-fn Search.vacancies(self) -> Int { @request.count - @basis.locked.size }
+fn Search.vacancies(self) -> Int { @goal.count - @basis.locked.size }
 
-pub fn Search.converged(self) -> [LockedPair] { @basis.locked[..@request.count - @missing()] }
+pub fn Search.converged(self) -> [LockedPair] { @basis.locked[..@goal.count - @missing()] }
 
 // The pairs that would count as converged after `set_tolerance`.
 pub fn Search.converged_at(self, tolerance: F64) -> [LockedPair] {
   kept = @kept_at(tolerance)
-  is_held_back = kept.size == @request.count and not @lookout.is_over(tolerance)
+  is_held_back = kept.size == @goal.count and not @lookout.is_over(tolerance)
   if is_held_back { kept[..kept.size - 1] } else { kept }
 }
 
 // How many pairs may be locked before the fresh search for the last one.
 fn Search.quota(self) -> Int {
-  if @request.trusts_start { @request.count } else { @request.count - 1 }
+  if @goal.trusts_start { @goal.count } else { @goal.count - 1 }
 }
 
 fn Search.is_on_last_pair(self) -> Bool { @basis.locked.size == @quota() and @vacancies() > 0 }
@@ -136,7 +139,7 @@ pub fn Search.step<E>(edit self, multiply: fn([F64], edit [F64]) fails E) {
   require @missing() > 0
 
   claim pair.apply.calls.size == 1
-  claim identical(@request, old @request)
+  claim identical(@goal, old @goal)
   claim pair.are_measured(@basis.locked_pairs(), old @basis.locked_pairs())
 
   if @vacancies() == 0 { return @look_out(multiply) }
@@ -162,10 +165,10 @@ fn Search.look_out<E>(edit self, multiply: fn([F64], edit [F64]) fails E) {
   require @vacancies() == 0
 
   claim pair.apply.calls.size == 1
-  claim identical(@request, old @request)
+  claim identical(@goal, old @goal)
   claim @basis.has_locked_nothing_since(old @basis)
 
-  if @lookout.needs_steps(@request.tolerance) {
+  if @lookout.needs_steps(@goal.tolerance) {
     next = @basis.grow(multiply)
     is_last = @lookout.count_step(added: 1, calls: 1)
     if is_last or @basis.is_full() or @basis.active.size >= @review_at { @review_lookout() }
@@ -181,8 +184,8 @@ fn Search.judge_rival(edit self, value: F64) {
   claim @basis.has_locked_nothing_since(old @basis)
 
   @lookout.set_lead(@lead_of(value))
-  if @lookout.has_rival(@request.tolerance) {
-    @basis.unlock(@request.count - 1)
+  if @lookout.has_rival(@goal.tolerance) {
+    @basis.unlock(@goal.count - 1)
     @review_at = 0
   }
 }
@@ -197,37 +200,37 @@ fn Search.review_lookout(edit self) {
 
 // How much more extreme a value is than the last pair.
 fn Search.lead_of(self, value: F64) -> F64 {
-  @request.end.extremity(value - @basis.locked[@request.count - 1].pair.value)
+  @goal.distance(@basis.locked[@goal.count - 1].pair.value) - @goal.distance(value)
 }
 
 // The locked pairs that `set_tolerance` would keep. Those after one that's unlocked go with it, so
 // that the fresh search still comes last.
 fn Search.kept_at(self, tolerance: F64) -> [LockedPair] {
   locked = @basis.locked[..]
-  if tolerance >= @request.tolerance { return locked }
+  if tolerance >= @goal.tolerance { return locked }
 
-  wanted = Request { ..@request, tolerance }
+  wanted = @goal.at(tolerance)
   kept = count_lockable(wanted, locked, @magnitude)
   if kept < wanted.count { return locked[..kept] }
 
   // The last pair rules out hidden ones only as far as it has converged, and it may now beat a pair
   // that it was tied with.
   last = locked[kept - 1].pair
-  is_settled = last.residual <= locking_threshold(wanted) and not locked.any(held => {
-    wanted.end.extremity(last.value) > wanted.end.extremity(held.pair.value) + tie_margin(wanted)
+  is_settled = last.residual <= wanted.locking_threshold() and not locked.any(held => {
+    wanted.distance(last.value) < wanted.distance(held.pair.value) - wanted.tie_margin()
   })
 
   if is_settled { locked } else { locked[..kept - 1] }
 }
 
 // How many of the pairs, from the first, meet the tolerance and leave later ones room to meet it.
-internal fn count_lockable(request: Request, locked: [LockedPair], magnitude: F64) -> Size {
+internal fn count_lockable(goal: Goal, locked: [LockedPair], magnitude: F64) -> Size {
   claim result <= locked.size
-  claim every i in 0..result { locked[i].pair.residual <= request.tolerance }
+  claim every i in 0..result { locked[i].pair.residual <= goal.tolerance }
 
   for at, held in locked {
-    if not (held.pair.residual <= request.tolerance) { return at }
-    if crowds_later_pairs(request, locked[..at], held.pair.residual, held.estimate, magnitude) {
+    if not (held.pair.residual <= goal.tolerance) { return at }
+    if crowds_later_pairs(goal, locked[..at], held.pair.residual, held.estimate, magnitude) {
       return at
     }
   }
@@ -237,22 +240,22 @@ internal fn count_lockable(request: Request, locked: [LockedPair], magnitude: F6
 
 // A looser tolerance undoes nothing, and the next review acts on it.
 pub fn Search.set_tolerance(edit self, tolerance: F64) {
-  claim identical(@request, Request { ..old @request, tolerance })
+  claim identical(@goal, Goal { ..old @goal, tolerance })
   claim @basis.has_locked_nothing_since(old @basis)
-  claim if 0.0 < tolerance and tolerance == old @request.tolerance { identical(self, old self) }
+  claim if 0.0 < tolerance and tolerance == old @goal.tolerance { identical(self, old self) }
 
-  if tolerance != @request.tolerance { @has_changed_tolerance = true }
-  if not (tolerance >= @request.tolerance) { @tighten(tolerance) }
-  @request.tolerance = tolerance
+  if tolerance != @goal.tolerance { @has_changed_tolerance = true }
+  if not (tolerance >= @goal.tolerance) { @tighten(tolerance) }
+  @goal.tolerance = tolerance
 }
 
 // Takes back what a tighter tolerance wouldn't have let the search do.
 fn Search.tighten(edit self, tolerance: F64) {
   kept = @kept_at(tolerance).size
-  threshold = locking_threshold(Request { ..@request, tolerance })
+  threshold = @goal.at(tolerance).locking_threshold()
   if kept < @basis.locked.size {
-    if kept + 1 < @request.count { @reopened_at = @steps }
-    blend = @basis.unlock_from(kept, @ranked()[..@wanted_count()], threshold, ritz => ritz.estimate)
+    if kept + 1 < @goal.count { @reopened_at = @steps }
+    blend = @basis.unlock_from(kept, @ranked()[..@wanted_count()], threshold, @goal.ranking)
     @basis.start_from(@basis.straighten(blend, []))
     @candidates = 0
     @polished_from = F64.infinity()
@@ -292,7 +295,7 @@ pub fn Search.measure_guesses<E>(
     invariant guesses.size == done and pair.apply.calls.size == done
 
     vector = if @vacancies() == 0 {
-      copy @basis.locked[@request.count - 1].pair.vector
+      copy @basis.locked[@goal.count - 1].pair.vector
     } else {
       @basis.straighten(@basis.vector_of(ranked[done]), guesses)
     }
@@ -305,9 +308,7 @@ pub fn Search.measure_guesses<E>(
 }
 
 // The Ritz pairs, most extreme first.
-fn Search.ranked(self) -> List<Ritz> {
-  @basis.ritz_pairs().sorted_by(ritz => -@request.end.extremity(ritz.value))
-}
+fn Search.ranked(self) -> List<Ritz> { @goal.ranking.best_first(@basis.ritz_pairs()) }
 
 // Restarts the basis if it's full, or if it has pairs to lock.
 fn Search.review(edit self) {
@@ -319,12 +320,12 @@ fn Search.review(edit self) {
   // But it carries the projection's rounding errors, which mustn't pass for a better value.
   values = ranked.map(ritz => ritz.value)
   @magnitude = max(@magnitude, vectors.largest_magnitude(values))
-  @unlock_outranked(values, max(tie_margin(@request), @rounding()))
+  @unlock_outranked(values, max(@goal.tie_margin(), @rounding()))
 
   lockable = min(max(@quota() - @basis.locked.size, 1), ranked.size)
 
   // Pairs are locked from the end inward, so that an easy one can't take a harder one's place.
-  threshold = locking_threshold(@request)
+  threshold = @goal.locking_threshold()
   @candidates = ranked[..lockable].find_where(ritz => ritz.estimate > threshold) else lockable
   @break_stall(ranked[0])
 
@@ -340,7 +341,7 @@ fn Search.restart(edit self, ranked: [Ritz], needed: Int) {
 // A large count can put the locking threshold below rounding, where a repeated value's estimate may
 // stop falling. So a pair whose estimate has long been that small is measured anyway.
 fn Search.break_stall(edit self, best: Ritz) {
-  if best.estimate <= min(@request.tolerance, near_rounding * @magnitude) { @close_reviews += 1 }
+  if best.estimate <= min(@goal.tolerance, near_rounding * @magnitude) { @close_reviews += 1 }
   if @close_reviews >= most_close_reviews { @candidates = max(@candidates, 1) }
   if @candidates > 0 { @close_reviews = 0 }
 }
@@ -352,36 +353,27 @@ fn Search.schedule_review(edit self) {
   @review_at = @basis.active.size * 5 / 4 + @vacancies() + review_interval
 }
 
-// Values this close are tied. Without it, copies of one value could displace each other forever.
-internal fn tie_margin(request: Request) -> F64 { request.tolerance / 2.0 }
-
 // A locked pair that enough rival values beat, by more than the margin, has no place in the quota.
 fn Search.unlock_outranked(edit self, rivals: [F64], margin: F64) {
-  claim identical(@request, old @request) and @basis.locked.size <= old @basis.locked.size
+  claim identical(@goal, old @goal) and @basis.locked.size <= old @basis.locked.size
   claim @basis.has_locked_nothing_since(old @basis)
   claim if @basis.locked.size >= @quota() {
     every finished in @basis.locked_pairs() {
       every rival in rivals {
-        not (@request.end.extremity(rival) > @request.end.extremity(finished.value) + margin)
+        not (@goal.distance(rival) < @goal.distance(finished.value) - margin)
       }
     }
   }
 
-  end = @request.end
-  while @basis.locked.find_min_by(held => end.extremity(held.pair.value)) is some(worst) {
+  goal = @goal
+  while @basis.locked.find_max_by(held => goal.distance(held.pair.value)) is some(worst) {
     invariant @basis.has_locked_nothing_since(old @basis)
     decreases @basis.locked.size
 
-    bar = end.extremity(@basis.locked[worst].pair.value) + margin
-    if @basis.locked.size + rivals.count(rival => end.extremity(rival) > bar) <= @quota() { return }
+    bar = goal.distance(@basis.locked[worst].pair.value) - margin
+    if @basis.locked.size + rivals.count(rival => goal.distance(rival) < bar) <= @quota() { return }
     @basis.unlock(worst)
   }
-}
-
-// The errors of locked pairs leak into the residuals of later ones, which can't correct them.
-// Locking well inside the tolerance leaves room for all of those errors together.
-internal fn locking_threshold(request: Request) -> F64 {
-  request.tolerance / (4.0 * F64(request.count).sqrt())
 }
 
 fn Search.try_to_lock(edit self, take measured: Pair) {
@@ -389,28 +381,28 @@ fn Search.try_to_lock(edit self, take measured: Pair) {
 
   claim every found in @basis.locked_pairs() {
     found.is_among(old @basis.locked_pairs())
-      or identical(some(found), measured.converged(@request.tolerance))
+      or identical(some(found), measured.converged(@goal.tolerance))
   }
 
   estimate = @basis.first_ritz().estimate
   if @is_worth_polishing(measured.residual, estimate) { return @polish(measured.residual) }
-  finished = measured.converged(@request.tolerance) else {
+  finished = measured.converged(@goal.tolerance) else {
     @candidates = 0
     return
   }
 
   if @has_lost_better_than(finished.value) {
-    @vouched_for = -F64.infinity()
+    @vouched_for = F64.infinity()
     return @start_afresh()
   }
 
   // A measured value is free of the projection's errors, so it settles what a review couldn't.
-  @unlock_outranked([finished.value], tie_margin(@request))
+  @unlock_outranked([finished.value], @goal.tie_margin())
   @basis.lock_first(finished, estimate)
   @polished_from = F64.infinity()
   @candidates -= 1
   if @is_on_last_pair() { @start_afresh() }
-  if @vacancies() == 0 and not @request.trusts_start {
+  if @vacancies() == 0 and not @goal.trusts_start {
     @lookout = Lookout.new([finished.value], estimate, @steps - @reopened_at)
   }
 }
@@ -420,15 +412,15 @@ fn Search.try_to_lock(edit self, take measured: Pair) {
 // would bring it back.
 fn Search.has_lost_better_than(self, value: F64) -> Bool {
   @has_changed_tolerance
-    and @request.trusts_start
-    and @request.end.extremity(value) + @request.tolerance + @rounding() < @vouched_for
+    and @goal.trusts_start
+    and @goal.distance(value) - @goal.tolerance - @rounding() > @vouched_for
 }
 
 // A candidate's estimate is too hopeful when rounding errors have built up over many restarts.
 // Starting again from it alone sheds them in a few steps, but throws away the other approximations.
 fn Search.polish(edit self, residual: F64) {
   if @ranked().get(@vacancies() - 1) is some(last) {
-    @vouched_for = max(@vouched_for, @request.end.extremity(last.value))
+    @vouched_for = min(@vouched_for, @goal.distance(last.value))
   }
 
   @candidates = 0
@@ -440,13 +432,12 @@ fn Search.polish(edit self, residual: F64) {
 
 fn Search.is_worth_polishing(self, residual: F64, estimate: F64) -> Bool {
   is_improving = residual < @polished_from / 2.0
-  if residual <= @request.tolerance {
-    return is_improving
-      and crowds_later_pairs(@request, @basis.locked, residual, estimate, @magnitude)
+  if residual <= @goal.tolerance {
+    return is_improving and crowds_later_pairs(@goal, @basis.locked, residual, estimate, @magnitude)
   }
 
   // A polish can fail by bad luck, so it's tried again whenever the search has doubled in length.
-  is_in_reach = @request.tolerance >= 2.0 * F64.epsilon() * @magnitude
+  is_in_reach = @goal.tolerance >= 2.0 * F64.epsilon() * @magnitude
   is_improving or (is_in_reach and @steps / 2 >= @polished_at)
 }
 
@@ -458,21 +449,21 @@ fn Search.is_worth_polishing(self, residual: F64, estimate: F64) -> Bool {
 // Even that's too much at a tolerance near the rounding of the operator's `magnitude`. A search for
 // modes gives that as 0, since it can unlock the pairs that turn out to block a later one.
 internal fn crowds_later_pairs(
-  request: Request,
+  goal: Goal,
   locked: [LockedPair],
   residual: F64,
   estimate: F64,
   magnitude: F64,
 ) -> Bool {
-  threshold = locking_threshold(request)
-  is_scattered = estimate <= threshold and request.tolerance >= near_rounding * magnitude
-  harmless = if is_scattered and request.count >= large_count {
-    request.tolerance / 2.0
+  threshold = goal.locking_threshold()
+  is_scattered = estimate <= threshold and goal.tolerance >= near_rounding * magnitude
+  harmless = if is_scattered and goal.count >= large_count {
+    goal.tolerance / 2.0
   } else {
     threshold
   }
 
   together = vectors.length(locked.map(held => held.pair.residual) + [residual])
-  has_later_pairs = locked.size + 1 < request.count
-  has_later_pairs and residual > harmless and together > 0.7 * request.tolerance
+  has_later_pairs = locked.size + 1 < goal.count
+  has_later_pairs and residual > harmless and together > 0.7 * goal.tolerance
 }
