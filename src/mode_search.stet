@@ -6,9 +6,11 @@
 // until the other side of the target has been ruled out, and the lookout watches both sides.
 
 import ./basis { Basis, Ritz }
+import ./crowding
 import ./goal { Goal }
 import ./lookout { Lookout }
 import ./pair { LockedPair, MeasuredMode, Pair }
+import ./polishing { Polishing }
 import ./request { ModeRequest }
 import ./search
 import ./structure { Calls, Function }
@@ -55,10 +57,8 @@ pub type ModeSearch {
   rival_residual: F64 = 0.0,
   // Which of `kept_tenths` the next restart uses.
   turn: Size = 0,
-  // The residual that the first candidate had when it was last polished.
-  polished_from: F64 = F64.infinity(),
-  // How many steps had been taken by then, and by now. Calls won't do, since pauses add to those.
-  polished_at: Int = 0,
+  polishing: Polishing = Polishing.new(),
+  // How many steps have been taken. Calls won't do, since pauses add to those.
   steps: Int = 0,
   // The tolerance that locking aims at. It's tightened when locked pairs block a later one.
   aim: F64,
@@ -220,7 +220,11 @@ fn ModeSearch.kept_at(self, tolerance: F64) -> [LockedPair] {
   if tolerance >= @goal.tolerance { return locked }
 
   wanted = @goal.at(tolerance)
-  kept = search.count_lockable(wanted, locked, magnitude: 0.0)
+  kept = crowding.count_lockable(
+    wanted,
+    locked,
+    estimate => crowding.harmless_residual(wanted, estimate),
+  )
   if kept < wanted.count { return locked[..kept] }
 
   // Only the estimate rules out a hidden mode. A heavy pair's residual hardly shows a light one.
@@ -268,7 +272,7 @@ fn ModeSearch.tighten(edit self, tolerance: F64) {
     guesses = if has_contenders { @contenders() } else { List<Ritz>() }
     @basis.start_from(@basis.unlock_from(kept, guesses, threshold, @goal.ranking))
     @candidates = 0
-    @polished_from = F64.infinity()
+    @polishing.forget_residual()
     @schedule_review()
 
     // The blend may have next to nothing of a mode that's still hidden.
@@ -453,10 +457,10 @@ fn ModeSearch.try_to_lock(edit self, take refined: MeasuredMode?) {
   }
 
   weight = vectors.length(mass_product)
-  is_stuck = measured.residual > @goal.tolerance and not @is_improving(measured.residual)
+  is_stuck = measured.residual > @goal.tolerance and not @polishing.is_improving(measured.residual)
   if is_stuck and @unlock_blockers(measured.value, stiffness_product, weight) {
     @polish(measured)
-    @polished_from = F64.infinity()
+    @polishing.forget_residual()
     return
   }
 
@@ -471,7 +475,7 @@ fn ModeSearch.try_to_lock(edit self, take refined: MeasuredMode?) {
   @unlock_outranked([@goal.distance(finished.value)], @goal.tie_margin())
   @basis.lock_refined(finished, estimate, mass_product)
   @heaviest = max(@heaviest, weight)
-  @polished_from = F64.infinity()
+  @polishing.forget_residual()
   @candidates -= 1
   if @is_on_fresh_search() { @start_afresh() }
   if @vacancies() == 0 and @is_guarded { @post_lookout(ritz) }
@@ -491,39 +495,28 @@ fn ModeSearch.post_lookout(edit self, last: Ritz) {
   @last_distance = @goal.ranking.ritz_distance(last)
 }
 
-// A candidate's estimate is too hopeful when the projection has errors, from many restarts or from
-// solving for a much nearer mode. Starting again from the candidate alone sheds them.
 fn ModeSearch.polish(edit self, measured: Pair) {
-  // Those errors may also have put the wrong pair last.
+  // The errors that call for a polish may also have put the wrong pair last.
   if not @is_guarded and @goal.count > 1 {
     @is_guarded = true
     if @is_on_fresh_search() { return @start_afresh() }
   }
 
   @candidates = 0
-  @polished_from = measured.residual
-  @polished_at = @steps
+  @polishing.record(measured.residual, @steps)
   @basis.start_from(measured.vector)
   @schedule_review()
 }
 
-fn ModeSearch.is_improving(self, residual: F64) -> Bool { residual < @polished_from / 2.0 }
-
 fn ModeSearch.is_worth_polishing(self, residual: F64, estimate: F64) -> Bool {
-  is_improving = @is_improving(residual)
+  is_improving = @polishing.is_improving(residual)
   if residual <= @goal.tolerance {
-    return is_improving
-      and search.crowds_later_pairs(
-        @goal.at(@aim),
-        @basis.locked,
-        residual,
-        estimate,
-        magnitude: 0.0,
-      )
+    aimed = @goal.at(@aim)
+    harmless = crowding.harmless_residual(aimed, estimate)
+    return is_improving and crowding.crowds_later_pairs(aimed, @basis.locked, residual, harmless)
   }
 
-  // A polish can fail by bad luck, so it's tried again whenever the search has doubled in length.
-  is_improving or @steps / 2 >= @polished_at
+  is_improving or @polishing.is_due_again(@steps)
 }
 
 // A locked pair's error leaks into a later one's residual, and is magnified by as much as its

@@ -9,11 +9,13 @@
 // vector that had almost none of the best value.
 
 import ./basis { Basis, Ritz }
+import ./crowding
 import ./goal { Goal }
 import ./lookout { Lookout }
 import ./pair { LockedPair, Pair }
+import ./polishing { Polishing }
 import ./request { Request }
-import ./vectors
+import ./rounding { Rounding }
 
 // The fewest steps between two reviews of a basis that has room. A review takes cubic time.
 internal const review_interval = 20
@@ -22,12 +24,6 @@ internal const review_interval = 20
 // gap that sets the speed of convergence. A fixed share would discard nearly the same values every
 // time, which takes two to five times as many products when the wanted values are close together.
 internal const kept_tenths = [2, 7, 4, 6, 3, 5]
-
-// A residual is near the limit of rounding if it's less than this times the operator's magnitude.
-const near_rounding = 30.0 * F64.epsilon()
-
-// With fewer pairs than this, a polish throws away so little that it's the safer choice.
-const large_count = 10
 
 // An estimate that's still falling seldom takes this many reviews from there to the threshold.
 const most_close_reviews = 500
@@ -44,14 +40,10 @@ pub type Search {
   review_at: Int,
   // Which of `kept_tenths` the next restart uses.
   turn: Size = 0,
-  // The residual that the first candidate had when it was last polished.
-  polished_from: F64 = F64.infinity(),
-  // How many steps had been taken by then.
-  polished_at: Int = 0,
+  polishing: Polishing = Polishing.new(),
   // How many reviews since the last candidate have found the best estimate down at rounding.
   close_reviews: Int = 0,
-  // The largest magnitude of any Ritz value so far, which sets the size of rounding errors.
-  magnitude: F64 = 0.0,
+  rounding: Rounding = Rounding.new(),
   // Whether the noise depends on the operator yet.
   is_reseeded: Bool = false,
   // A distance that the missing pairs are within, from approximations that a polish threw away.
@@ -210,7 +202,7 @@ fn Search.kept_at(self, tolerance: F64) -> [LockedPair] {
   if tolerance >= @goal.tolerance { return locked }
 
   wanted = @goal.at(tolerance)
-  kept = count_lockable(wanted, locked, @magnitude)
+  kept = crowding.count_lockable(wanted, locked, estimate => @harmless_residual(wanted, estimate))
   if kept < wanted.count { return locked[..kept] }
 
   // The last pair rules out hidden ones only as far as it has converged, and it may now beat a pair
@@ -221,21 +213,6 @@ fn Search.kept_at(self, tolerance: F64) -> [LockedPair] {
   })
 
   if is_settled { locked } else { locked[..kept - 1] }
-}
-
-// How many of the pairs, from the first, meet the tolerance and leave later ones room to meet it.
-internal fn count_lockable(goal: Goal, locked: [LockedPair], magnitude: F64) -> Size {
-  claim result <= locked.size
-  claim every i in 0..result { locked[i].pair.residual <= goal.tolerance }
-
-  for at, held in locked {
-    if not (held.pair.residual <= goal.tolerance) { return at }
-    if crowds_later_pairs(goal, locked[..at], held.pair.residual, held.estimate, magnitude) {
-      return at
-    }
-  }
-
-  locked.size
 }
 
 // A looser tolerance undoes nothing, and the next review acts on it.
@@ -258,7 +235,7 @@ fn Search.tighten(edit self, tolerance: F64) {
     blend = @basis.unlock_from(kept, @ranked()[..@wanted_count()], threshold, @goal.ranking)
     @basis.start_from(@basis.straighten(blend, []))
     @candidates = 0
-    @polished_from = F64.infinity()
+    @polishing.forget_residual()
     @schedule_review()
   } else if @ranked()[..@candidates].find_where(ritz => ritz.estimate > threshold) is some(at) {
     @candidates = at
@@ -319,8 +296,8 @@ fn Search.review(edit self) {
   // Each Ritz value vouches for a true one that's at least as extreme, even before it converges.
   // But it carries the projection's rounding errors, which mustn't pass for a better value.
   values = ranked.map(ritz => ritz.value)
-  @magnitude = max(@magnitude, vectors.largest_magnitude(values))
-  @unlock_outranked(values, max(@goal.tie_margin(), @rounding()))
+  @rounding.observe(values)
+  @unlock_outranked(values, max(@goal.tie_margin(), @rounding.drift_after(@steps)))
 
   lockable = min(max(@quota() - @basis.locked.size, 1), ranked.size)
 
@@ -341,13 +318,10 @@ fn Search.restart(edit self, ranked: [Ritz], needed: Int) {
 // A large count can put the locking threshold below rounding, where a repeated value's estimate may
 // stop falling. So a pair whose estimate has long been that small is measured anyway.
 fn Search.break_stall(edit self, best: Ritz) {
-  if best.estimate <= min(@goal.tolerance, near_rounding * @magnitude) { @close_reviews += 1 }
+  if best.estimate <= min(@goal.tolerance, @rounding.noisy_residual()) { @close_reviews += 1 }
   if @close_reviews >= most_close_reviews { @candidates = max(@candidates, 1) }
   if @candidates > 0 { @close_reviews = 0 }
 }
-
-// How far off rounding may have put a Ritz value. Every step may add to that.
-fn Search.rounding(self) -> F64 { 100.0 * F64.epsilon() * F64(@steps) * @magnitude }
 
 fn Search.schedule_review(edit self) {
   @review_at = @basis.active.size * 5 / 4 + @vacancies() + review_interval
@@ -399,7 +373,7 @@ fn Search.try_to_lock(edit self, take measured: Pair) {
   // A measured value is free of the projection's errors, so it settles what a review couldn't.
   @unlock_outranked([finished.value], @goal.tie_margin())
   @basis.lock_first(finished, estimate)
-  @polished_from = F64.infinity()
+  @polishing.forget_residual()
   @candidates -= 1
   if @is_on_last_pair() { @start_afresh() }
   if @vacancies() == 0 and not @goal.trusts_start {
@@ -410,60 +384,40 @@ fn Search.try_to_lock(edit self, take measured: Pair) {
 // A tolerance that was out of reach leads to polishes, which leave only rounding errors of the rest
 // of the start. Those may have none of a wanted vector, and with a trusted start no fresh search
 // would bring it back.
+//
+// A search can only get past such a tolerance by changing it. One that never has keeps to the start
+// that it was told to trust.
 fn Search.has_lost_better_than(self, value: F64) -> Bool {
   @has_changed_tolerance
     and @goal.trusts_start
-    and @goal.distance(value) - @goal.tolerance - @rounding() > @vouched_for
+    and @goal.distance(value) - @goal.tolerance - @rounding.drift_after(@steps) > @vouched_for
 }
 
-// A candidate's estimate is too hopeful when rounding errors have built up over many restarts.
-// Starting again from it alone sheds them in a few steps, but throws away the other approximations.
 fn Search.polish(edit self, residual: F64) {
   if @ranked().get(@vacancies() - 1) is some(last) {
     @vouched_for = min(@vouched_for, @goal.distance(last.value))
   }
 
   @candidates = 0
-  @polished_from = residual
-  @polished_at = @steps
+  @polishing.record(residual, @steps)
   @basis.start_from(@basis.straighten(@basis.active[0], []))
   @schedule_review()
 }
 
 fn Search.is_worth_polishing(self, residual: F64, estimate: F64) -> Bool {
-  is_improving = residual < @polished_from / 2.0
+  is_improving = @polishing.is_improving(residual)
   if residual <= @goal.tolerance {
-    return is_improving and crowds_later_pairs(@goal, @basis.locked, residual, estimate, @magnitude)
+    harmless = @harmless_residual(@goal, estimate)
+    return is_improving and crowding.crowds_later_pairs(@goal, @basis.locked, residual, harmless)
   }
 
-  // A polish can fail by bad luck, so it's tried again whenever the search has doubled in length.
-  is_in_reach = @goal.tolerance >= 2.0 * F64.epsilon() * @magnitude
-  is_improving or (is_in_reach and @steps / 2 >= @polished_at)
+  is_improving
+    or (@polishing.is_due_again(@steps) and @goal.tolerance >= @rounding.least_residual())
 }
 
-// Whether a pair is so far past the locking threshold that its error, with those of the locked
-// pairs, could use up most of a later pair's tolerance.
-//
-// The errors that estimates show may all point one way, so the threshold shrinks with the count.
-// Rounding errors point every way, and however many there are, a later pair gets about one's worth.
-// Even that's too much at a tolerance near the rounding of the operator's `magnitude`. A search for
-// modes gives that as 0, since it can unlock the pairs that turn out to block a later one.
-internal fn crowds_later_pairs(
-  goal: Goal,
-  locked: [LockedPair],
-  residual: F64,
-  estimate: F64,
-  magnitude: F64,
-) -> Bool {
-  threshold = goal.locking_threshold()
-  is_scattered = estimate <= threshold and goal.tolerance >= near_rounding * magnitude
-  harmless = if is_scattered and goal.count >= large_count {
-    goal.tolerance / 2.0
-  } else {
-    threshold
-  }
-
-  together = vectors.length(locked.map(held => held.pair.residual) + [residual])
-  has_later_pairs = locked.size + 1 < goal.count
-  has_later_pairs and residual > harmless and together > 0.7 * goal.tolerance
+// At a tolerance near rounding, even one pair's worth of rounding errors could block a later pair.
+// A search for modes needs no such care, since it unlocks the pairs that turn out to block one.
+fn Search.harmless_residual(self, goal: Goal, estimate: F64) -> F64 {
+  if goal.tolerance < @rounding.noisy_residual() { return goal.locking_threshold() }
+  crowding.harmless_residual(goal, estimate)
 }
