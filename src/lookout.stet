@@ -6,6 +6,7 @@
 // never converge. A locked pair is safe, so the lookout can stop at any step.
 
 import ./basis { Basis, Ritz }
+import ./ranking { Ranking }
 
 // The lookout ends when its doubt is below this many tolerances. A value that's g tolerances better
 // then has a chance of about this over g to be hidden, if the start favors no direction.
@@ -16,23 +17,42 @@ const allowance_percent = 45
 
 // Nothing here depends on the tolerance, so a tighter one simply takes the lookout further.
 pub type Lookout {
+  // The allowance is a share of the search's steps from this one on.
+  first_counted_step: Int = 0,
+  calls_left: Int = 0,
   // The Ritz values that would tie with the last pair.
-  edges: List<F64>,
+  edges: List<F64> = [],
   // The most that a hidden value beyond an edge can have added to the last pair's estimate.
-  doubt: F64,
-  calls_left: Int,
-  // How many of the active vectors have been added since the last review.
-  unreviewed: Size = 0,
-  // How much better than the last pair its best rival seems to be.
+  doubt: F64 = 0.0,
+  // The distance that a Ritz pair has to beat.
+  last_distance: F64 = 0.0,
+  // How much better than the last pair the best Ritz pair seems to be. If that's by more than the
+  // tolerance, it's a rival for the last place.
   lead: F64 = 0.0,
 }
 
-// `calls` is how many the search's steps have taken. Pauses and failures mustn't count.
-pub fn Lookout.new(take edges: List<F64>, estimate: F64, calls: Int) -> Lookout {
-  Lookout { edges, doubt: estimate, calls_left: calls * allowance_percent / 100 }
-}
+// It's over until it's posted.
+pub fn Lookout.new() -> Lookout { Lookout {} }
 
-pub fn Lookout.over() -> Lookout { Lookout { edges: [], doubt: 0.0, calls_left: 0 } }
+// Leaves the steps so far out of later allowances.
+pub fn Lookout.count_from(edit self, steps: Int) { @first_counted_step = steps }
+
+// Begins a lookout behind the pair that was just locked. Its allowance goes by the search's steps
+// and their usual price, since pauses and failures add to the real count of calls.
+pub fn Lookout.post(
+  edit self,
+  take edges: List<F64>,
+  last_distance: F64,
+  estimate: F64,
+  steps: Int,
+  step_calls: Int,
+) {
+  @calls_left = step_calls * (steps - @first_counted_step) * allowance_percent / 100
+  @edges = edges
+  @doubt = estimate
+  @last_distance = last_distance
+  @lead = 0.0
+}
 
 pub fn Lookout.is_over(self, tolerance: F64) -> Bool {
   not @needs_steps(tolerance) and not @has_rival(tolerance)
@@ -44,20 +64,21 @@ pub fn Lookout.needs_steps(self, tolerance: F64) -> Bool {
 
 pub fn Lookout.has_rival(self, tolerance: F64) -> Bool { @lead > tolerance }
 
+// Replaces the lead that the rival seemed to have by the one that was measured.
 pub fn Lookout.set_lead(edit self, lead: F64) { @lead = lead }
 
-// Counts a step that added some active vectors, and says whether it used up the allowance.
-pub fn Lookout.count_step(edit self, added: Size, calls: Int) -> Bool {
-  @unreviewed += added
+// Pays for a step, and says whether that used up the allowance.
+pub fn Lookout.spend(edit self, calls: Int) -> Bool {
   @calls_left -= calls
   @calls_left <= 0
 }
 
-// The steps since the last review have magnified any hidden value by a known factor, and its part
-// of the next vector is still at most 1. `ritz_pairs` has to be all of them.
-pub fn Lookout.narrow_doubt(edit self, searched: Basis, ritz_pairs: [Ritz]) {
-  if @unreviewed == 0 { return }
-  ratios = @edges.map(edge => searched.part_ratio(ritz_pairs, edge, ritz_pairs.size - @unreviewed))
+// The steps that added the last few active vectors have magnified any hidden value by a known
+// factor, and its part of the next vector is still at most 1. `ranked` has to be all of the Ritz
+// pairs, best first.
+pub fn Lookout.review(edit self, searched: Basis, ranking: Ranking, ranked: [Ritz], added: Size) {
+  @lead = @last_distance - ranking.ritz_distance(ranked[0])
+  if added == 0 { return }
+  ratios = @edges.map(edge => searched.part_ratio(ranked, edge, ranked.size - added))
   @doubt *= ratios.max() else panic("a lookout that takes steps has an edge")
-  @unreviewed = 0
 }

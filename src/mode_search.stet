@@ -1,9 +1,5 @@
 // The search for a structure's modes. It has the plan of search.stet. It moves a few calls at a
 // time, and a step's outcome never depends on the budget, so it can stop between any two.
-//
-// The wanted values lie at both ends of A's spectrum, and converging at one end says nothing about
-// the other, where a crowd of values may still hide a nearer one. So the last pair isn't locked
-// until the other side of the target has been ruled out, and the lookout watches both sides.
 
 import ./basis { Basis, Ritz }
 import ./crowding
@@ -12,7 +8,9 @@ import ./lookout { Lookout }
 import ./pair { LockedPair, MeasuredMode, Pair }
 import ./polishing { Polishing }
 import ./request { ModeRequest }
+import ./schedule { Schedule }
 import ./search
+import ./sides { Side, Sides }
 import ./structure { Calls, Function }
 import ./vectors
 
@@ -20,25 +18,8 @@ import ./vectors
 // pair to unlock it. A measured value settles the closer cases.
 const clear_lead = 1.001
 
-// A side is ruled out once a mode there could only have stayed hidden with less than this for its
-// part of the start. A random start of n items gives each mode about 1 / sqrt(n).
-const negligible_doubt = 1e-10
-
-// Restarts can't shrink a mode's part by more than this, since rounding errors put it back.
-const greatest_doubt = 1e16
-
 // One solve and two calls of M.
 const usual_step_calls = 3
-
-type Side = below | above
-
-fn Side.sign(self) -> F64 {
-  if self == :below { -1.0 } else { 1.0 }
-}
-
-fn side_opposite(ritz: Ritz) -> Side {
-  if ritz.value < 0.0 { :above } else { :below }
-}
 
 pub type ModeSearch {
   pub readonly goal: Goal,
@@ -46,17 +27,8 @@ pub type ModeSearch {
   pub readonly calls: Calls = Calls {},
   // How many of the first active vectors look converged, and are waiting to be measured.
   candidates: Size = 0,
-  // The number of active vectors at which to look at the Ritz pairs, if the basis isn't full first.
-  review_at: Int,
-  // How many of the active vectors have been added since the last review.
-  unreviewed: Size = 0,
-  // For each side, the largest part of the start that a mode there can have, if it's nearer than
-  // the last wanted Ritz pair and hasn't been seen.
-  doubts: [F64; 2] = [1.0, 1.0],
-  // If a side was ruled out because its best pair looked converged, that pair's likely residual.
-  rival_residual: F64 = 0.0,
-  // Which of `kept_tenths` the next restart uses.
-  turn: Size = 0,
+  schedule: Schedule,
+  sides: Sides = Sides.new(),
   polishing: Polishing = Polishing.new(),
   // How many steps have been taken. Calls won't do, since pauses add to those.
   steps: Int = 0,
@@ -69,13 +41,8 @@ pub type ModeSearch {
   is_guarded: Bool,
   // Whether the noise depends on the structure yet.
   is_reseeded: Bool = false,
-  // How many steps had been taken when a tighter tolerance last sent it back before the last pair.
-  reopened_at: Int = 0,
   // It only counts while all the pairs are locked.
-  lookout: Lookout = Lookout.over(),
-  // How far from the target the last pair's Ritz value put it. The lookout compares other Ritz
-  // values with this, and not with the measured value, since they share most of the solver's error.
-  last_distance: F64 = 0.0,
+  lookout: Lookout = Lookout.new(),
 }
   claim @basis.limit <= (@goal.basis_limit else (2 * @goal.count + 20))
   claim @basis.locked.size <= @goal.count
@@ -99,7 +66,7 @@ pub fn ModeSearch.new(start: [F64], request: ModeRequest) -> ModeSearch {
   var made = ModeSearch {
     goal,
     basis: Basis.new(start, min(goal.limit(), start.size)),
-    review_at: request.count + search.review_interval,
+    schedule: Schedule.new(goal.count),
     aim: goal.tolerance,
     is_guarded: not request.trusts_start,
   }
@@ -128,8 +95,7 @@ fn ModeSearch.is_on_fresh_search(self) -> Bool { @is_guarded and @vacancies() ==
 
 fn ModeSearch.start_afresh(edit self) {
   @basis.start_from_noise()
-  @doubts = [1.0, 1.0]
-  @rival_residual = 0.0
+  @sides = Sides.new()
   @candidates = 0
   @schedule_review()
 }
@@ -162,9 +128,9 @@ pub fn ModeSearch.step<E>(edit self, functions: fn(Function, [F64], edit [F64]) 
 
   before = @basis.active.size
   next = @basis.grow_with_mass(functions, edit @calls)
-  @unreviewed += @basis.active.size - before
+  @schedule.count_added(@basis.active.size - before)
   @steps += 1
-  if @basis.is_full() or @basis.active.size >= @review_at { @review() }
+  if @basis.is_full() or @schedule.is_review_due(@basis.active.size) { @review() }
   @basis.set_next(next)
 }
 
@@ -181,8 +147,12 @@ fn ModeSearch.look_out<E>(edit self, functions: fn(Function, [F64], edit [F64]) 
   if @lookout.needs_steps(@goal.tolerance) {
     (size_before, calls_before) = (@basis.active.size, @calls.total())
     next = @basis.grow_with_mass(functions, edit @calls)
-    is_last = @lookout.count_step(@basis.active.size - size_before, @calls.total() - calls_before)
-    if is_last or @basis.is_full() or @basis.active.size >= @review_at { @review_lookout() }
+    @schedule.count_added(@basis.active.size - size_before)
+    is_last = @lookout.spend(@calls.total() - calls_before)
+    if is_last or @basis.is_full() or @schedule.is_review_due(@basis.active.size) {
+      @review_lookout()
+    }
+
     return @basis.set_next(next)
   }
 
@@ -201,15 +171,16 @@ fn ModeSearch.judge_rival(edit self, value: F64) {
   @lookout.set_lead(@goal.distance(@basis.locked[last].pair.value) - @goal.distance(value))
   if @lookout.has_rival(@goal.tolerance) {
     @basis.unlock(last)
-    @review_at = 0
+
+    // The rival may look converged already, and only a review can make it a candidate.
+    @schedule.review_after_next_step()
   }
 }
 
 fn ModeSearch.review_lookout(edit self) {
   ranked = @ranked()
-  best = ranked.first() else return
-  @lookout.narrow_doubt(@basis, ranked)
-  @lookout.set_lead(@last_distance - @goal.ranking.ritz_distance(best))
+  if ranked.is_empty() { return }
+  @lookout.review(@basis, @goal.ranking, ranked, @schedule.unreviewed)
   if @basis.is_full() { @restart(ranked[..@kept_count(needed: 1)]) }
   @schedule_review()
 }
@@ -229,7 +200,7 @@ fn ModeSearch.kept_at(self, tolerance: F64) -> [LockedPair] {
 
   // Only the estimate rules out a hidden mode. A heavy pair's residual hardly shows a light one.
   last = locked[kept - 1].pair
-  estimate = max(locked[kept - 1].estimate, @rival_residual)
+  estimate = max(locked[kept - 1].estimate, @sides.closing_residual)
   is_settled = max(last.residual, estimate) <= wanted.locking_threshold()
     and not locked.any(held => {
       @goal.distance(last.value) < @goal.distance(held.pair.value) - wanted.tie_margin()
@@ -259,26 +230,21 @@ fn ModeSearch.tighten(edit self, tolerance: F64) {
   kept = @kept_at(tolerance).size
   threshold = @goal.at(tolerance).locking_threshold()
   @aim = min(@aim, tolerance)
-  has_loose_rival = @rival_residual > threshold
-  if has_loose_rival {
-    @doubts = [greatest_doubt, greatest_doubt]
-    @rival_residual = 0.0
+  was_closed_loosely = @sides.closing_residual > threshold
+  if was_closed_loosely {
+    @sides.reopen()
     @candidates = 0
   }
 
   if kept < @basis.locked.size {
-    if kept + 1 < @goal.count { @reopened_at = @steps }
-    has_contenders = @vacancies() > 0 or has_loose_rival or @lookout.has_rival(tolerance)
+    if kept + 1 < @goal.count { @lookout.count_from(@steps) }
+    has_contenders = @vacancies() > 0 or was_closed_loosely or @lookout.has_rival(tolerance)
     guesses = if has_contenders { @contenders() } else { List<Ritz>() }
     @basis.start_from(@basis.unlock_from(kept, guesses, threshold, @goal.ranking))
     @candidates = 0
     @polishing.forget_residual()
     @schedule_review()
-
-    // The blend may have next to nothing of a mode that's still hidden.
-    for side in Side.all {
-      if @is_in_doubt(side) { @doubts[Int(side)] = greatest_doubt }
-    }
+    @sides.forget_bounds()
   } else if @ranked()[..@candidates].find_where(ritz => not @looks_converged(ritz)) is some(at) {
     @candidates = at
   }
@@ -338,7 +304,7 @@ fn ModeSearch.contenders(self) -> List<Ritz> {
   ranked = @ranked()
   var chosen = copy ranked[..@wanted_count()]
   for side in Side.all {
-    best = ranked.find_where(ritz => ritz.value * side.sign() > 0.0) else continue
+    best = side.find_best(ranked) else continue
     if best >= @wanted_count() { chosen.push(ranked[best]) }
   }
 
@@ -364,51 +330,34 @@ fn ModeSearch.review(edit self) {
 
 // How many Ritz pairs the next restart keeps.
 fn ModeSearch.kept_count(self, needed: Int) -> Int {
-  needed + (@basis.active.size - needed) * search.kept_tenths[@turn] / 10
+  @schedule.kept_count(@basis.active.size, needed)
 }
 
 fn ModeSearch.restart(edit self, kept: [Ritz]) {
   @basis.restart(kept)
-  @turn = (@turn + 1) % search.kept_tenths.size
+  @schedule.count_restart()
 }
 
-// Holds the last pair back for as long as the side opposite it is in doubt.
+// Holds the last pair back for as long as the side opposite it is open.
 //
-// If the two sides are tied, the doubt never shrinks, and that side's best pair has to converge
-// instead. So this moves it up behind the needed ones, and says whether a restart has to keep it.
+// If the two sides are tied, no bound ever closes it, and its best pair has to converge instead. So
+// this moves that pair up behind the needed ones, and says whether a restart has to keep it.
 fn ModeSearch.watch_other_side(edit self, edit ranked: List<Ritz>, needed: Size) -> Bool {
-  @narrow_doubts(ranked, ranked[needed - 1].value.abs())
-  other = side_opposite(ranked[needed - 1])
-  if not @is_in_doubt(other) { return false }
+  @sides.bound_parts(@basis, ranked, ranked[needed - 1], @schedule.unreviewed)
+  other = Side.opposite(ranked[needed - 1])
+  if not @sides.is_open(other) { return false }
 
-  rival = ranked[needed..].find_where(ritz => ritz.value * other.sign() > 0.0)
-  if rival is some(at) { ranked.insert(needed, ranked.remove(needed + at)) }
+  best = other.find_best(ranked[needed..])
+  if best is some(at) { ranked.insert(needed, ranked.remove(needed + at)) }
   if @candidates == @vacancies() {
-    if rival is not none and @looks_converged(ranked[needed]) {
-      @doubts[Int(other)] = 0.0
-      @rival_residual = max(@rival_residual, @goal.ranking.likely_residual(ranked[needed]))
+    if best is not none and @looks_converged(ranked[needed]) {
+      @sides.close(other, @goal.ranking.likely_residual(ranked[needed]))
     } else {
       @candidates -= 1
     }
   }
 
-  rival is not none
-}
-
-fn ModeSearch.is_in_doubt(self, side: Side) -> Bool { @doubts[Int(side)] > negligible_doubt }
-
-// The steps since the last review have magnified any hidden mode by a known factor, and the more so
-// the nearer it is. Its part of the next vector is still at most 1, which limits its part of the
-// start.
-fn ModeSearch.narrow_doubts(edit self, ranked: [Ritz], magnitude: F64) {
-  for side in Side.all {
-    if not @is_in_doubt(side) { continue }
-    ratio = @basis.part_ratio(ranked, side.sign() * magnitude, ranked.size - @unreviewed)
-
-    // This is NaN or an infinity where a Ritz pair has that very value.
-    doubt = @doubts[Int(side)] * ratio
-    @doubts[Int(side)] = if doubt < greatest_doubt { doubt } else { greatest_doubt }
-  }
+  best is not none
 }
 
 fn ModeSearch.looks_converged(self, ritz: Ritz) -> Bool {
@@ -416,18 +365,17 @@ fn ModeSearch.looks_converged(self, ritz: Ritz) -> Bool {
 }
 
 fn ModeSearch.schedule_review(edit self) {
-  @unreviewed = 0
-  @review_at = @basis.active.size * 5 / 4 + @vacancies() + search.review_interval
+  @schedule.review_later(@basis.active.size, @vacancies())
 }
 
-// A locked pair that enough rivals beat, by more than the margin, can't stay ahead of the last
-// place. The rivals are given as their distances from the target.
-fn ModeSearch.unlock_outranked(edit self, rivals: [F64], margin: F64) {
+// A locked pair that enough values beat, by more than the margin, can't stay ahead of the last
+// place. The values are given as their distances from the target.
+fn ModeSearch.unlock_outranked(edit self, distances: [F64], margin: F64) {
   claim identical(@goal, old @goal) and @basis.locked.size <= old @basis.locked.size
   claim @basis.has_locked_nothing_since(old @basis)
   claim if @vacancies() == 1 {
     every finished in @basis.locked_pairs() {
-      every rival in rivals { not (rival < @goal.distance(finished.value) - margin) }
+      every distance in distances { not (distance < @goal.distance(finished.value) - margin) }
     }
   }
 
@@ -436,7 +384,7 @@ fn ModeSearch.unlock_outranked(edit self, rivals: [F64], margin: F64) {
     decreases @basis.locked.size
 
     bar = wanted.distance(@basis.locked[worst].pair.value) - margin
-    if rivals.count(rival => rival < bar) < @vacancies() { return }
+    if distances.count(distance => distance < bar) < @vacancies() { return }
     @basis.unlock(worst)
     @is_guarded = true
   }
@@ -487,12 +435,13 @@ fn ModeSearch.post_lookout(edit self, last: Ritz) {
   estimate = if @basis.is_full() {
     0.0
   } else {
-    max(@goal.ranking.likely_residual(last), @rival_residual)
+    max(@goal.ranking.likely_residual(last), @sides.closing_residual)
   }
 
-  @lookout =
-    Lookout.new([last.value, -last.value], estimate, usual_step_calls * (@steps - @reopened_at))
-  @last_distance = @goal.ranking.ritz_distance(last)
+  // Other Ritz values share most of this one's error from the solver, which its measured value
+  // doesn't.
+  distance = @goal.ranking.ritz_distance(last)
+  @lookout.post([last.value, -last.value], distance, estimate, @steps, usual_step_calls)
 }
 
 fn ModeSearch.polish(edit self, measured: Pair) {

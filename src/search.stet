@@ -16,14 +16,7 @@ import ./pair { LockedPair, Pair }
 import ./polishing { Polishing }
 import ./request { Request }
 import ./rounding { Rounding }
-
-// The fewest steps between two reviews of a basis that has room. A review takes cubic time.
-internal const review_interval = 20
-
-// How many of the unwanted Ritz pairs each restart keeps, in turn. Keeping runners-up widens the
-// gap that sets the speed of convergence. A fixed share would discard nearly the same values every
-// time, which takes two to five times as many products when the wanted values are close together.
-internal const kept_tenths = [2, 7, 4, 6, 3, 5]
+import ./schedule { Schedule }
 
 // An estimate that's still falling seldom takes this many reviews from there to the threshold.
 const most_close_reviews = 500
@@ -36,10 +29,7 @@ pub type Search {
   steps: Int = 0,
   // How many of the first active vectors look converged, and are waiting to be measured.
   candidates: Size = 0,
-  // The number of active vectors at which to look at the Ritz pairs, if the basis isn't full first.
-  review_at: Int,
-  // Which of `kept_tenths` the next restart uses.
-  turn: Size = 0,
+  schedule: Schedule,
   polishing: Polishing = Polishing.new(),
   // How many reviews since the last candidate have found the best estimate down at rounding.
   close_reviews: Int = 0,
@@ -49,10 +39,8 @@ pub type Search {
   // A distance that the missing pairs are within, from approximations that a polish threw away.
   vouched_for: F64 = F64.infinity(),
   has_changed_tolerance: Bool = false,
-  // How many steps had been taken when a tighter tolerance last sent it back before the last pair.
-  reopened_at: Int = 0,
   // It only counts while all the pairs are locked.
-  lookout: Lookout = Lookout.over(),
+  lookout: Lookout = Lookout.new(),
 }
   claim @basis.limit <= (@goal.basis_limit else (2 * @goal.count + 20))
   claim @basis.locked.size <= @goal.count
@@ -81,7 +69,7 @@ pub fn Search.new(start: [F64], request: Request) -> Search {
   var search = Search {
     goal,
     basis: Basis.new(start, min(goal.limit(), start.size)),
-    review_at: request.count + review_interval,
+    schedule: Schedule.new(goal.count),
   }
 
   if search.is_on_last_pair() { search.start_afresh() }
@@ -147,8 +135,11 @@ pub fn Search.step<E>(edit self, multiply: fn([F64], edit [F64]) fails E) {
   if not @basis.can_grow_without_restart() { @basis.restart(@ranked()[..@basis.active.size - 1]) }
 
   @basis.set_next(@basis.grow(multiply))
+  @schedule.count_added(1)
   @steps += 1
-  if not @basis.can_grow_without_restart() or @basis.active.size >= @review_at { @review() }
+  if not @basis.can_grow_without_restart() or @schedule.is_review_due(@basis.active.size) {
+    @review()
+  }
 }
 
 // Takes a step of the lookout. A Ritz value carries the projection's errors, so a rival that seems
@@ -162,8 +153,12 @@ fn Search.look_out<E>(edit self, multiply: fn([F64], edit [F64]) fails E) {
 
   if @lookout.needs_steps(@goal.tolerance) {
     next = @basis.grow(multiply)
-    is_last = @lookout.count_step(added: 1, calls: 1)
-    if is_last or @basis.is_full() or @basis.active.size >= @review_at { @review_lookout() }
+    @schedule.count_added(1)
+    is_last = @lookout.spend(calls: 1)
+    if is_last or @basis.is_full() or @schedule.is_review_due(@basis.active.size) {
+      @review_lookout()
+    }
+
     return @basis.set_next(next)
   }
 
@@ -178,14 +173,15 @@ fn Search.judge_rival(edit self, value: F64) {
   @lookout.set_lead(@lead_of(value))
   if @lookout.has_rival(@goal.tolerance) {
     @basis.unlock(@goal.count - 1)
-    @review_at = 0
+
+    // The rival may look converged already, and only a review can make it a candidate.
+    @schedule.review_after_next_step()
   }
 }
 
 fn Search.review_lookout(edit self) {
   ranked = @ranked()
-  @lookout.narrow_doubt(@basis, ranked)
-  @lookout.set_lead(@lead_of(ranked[0].value))
+  @lookout.review(@basis, @goal.ranking, ranked, @schedule.unreviewed)
   if @basis.is_full() { @restart(ranked, needed: 1) }
   @schedule_review()
 }
@@ -231,7 +227,7 @@ fn Search.tighten(edit self, tolerance: F64) {
   kept = @kept_at(tolerance).size
   threshold = @goal.at(tolerance).locking_threshold()
   if kept < @basis.locked.size {
-    if kept + 1 < @goal.count { @reopened_at = @steps }
+    if kept + 1 < @goal.count { @lookout.count_from(@steps) }
     blend = @basis.unlock_from(kept, @ranked()[..@wanted_count()], threshold, @goal.ranking)
     @basis.start_from(@basis.straighten(blend, []))
     @candidates = 0
@@ -311,8 +307,8 @@ fn Search.review(edit self) {
 }
 
 fn Search.restart(edit self, ranked: [Ritz], needed: Int) {
-  @basis.restart(ranked[..needed + (ranked.size - needed) * kept_tenths[@turn] / 10])
-  @turn = (@turn + 1) % kept_tenths.size
+  @basis.restart(ranked[..@schedule.kept_count(ranked.size, needed)])
+  @schedule.count_restart()
 }
 
 // A large count can put the locking threshold below rounding, where a repeated value's estimate may
@@ -323,18 +319,16 @@ fn Search.break_stall(edit self, best: Ritz) {
   if @candidates > 0 { @close_reviews = 0 }
 }
 
-fn Search.schedule_review(edit self) {
-  @review_at = @basis.active.size * 5 / 4 + @vacancies() + review_interval
-}
+fn Search.schedule_review(edit self) { @schedule.review_later(@basis.active.size, @vacancies()) }
 
-// A locked pair that enough rival values beat, by more than the margin, has no place in the quota.
-fn Search.unlock_outranked(edit self, rivals: [F64], margin: F64) {
+// A locked pair that enough values beat, by more than the margin, has no place in the quota.
+fn Search.unlock_outranked(edit self, values: [F64], margin: F64) {
   claim identical(@goal, old @goal) and @basis.locked.size <= old @basis.locked.size
   claim @basis.has_locked_nothing_since(old @basis)
   claim if @basis.locked.size >= @quota() {
     every finished in @basis.locked_pairs() {
-      every rival in rivals {
-        not (@goal.distance(rival) < @goal.distance(finished.value) - margin)
+      every value in values {
+        not (@goal.distance(value) < @goal.distance(finished.value) - margin)
       }
     }
   }
@@ -345,7 +339,7 @@ fn Search.unlock_outranked(edit self, rivals: [F64], margin: F64) {
     decreases @basis.locked.size
 
     bar = goal.distance(@basis.locked[worst].pair.value) - margin
-    if @basis.locked.size + rivals.count(rival => goal.distance(rival) < bar) <= @quota() { return }
+    if @basis.locked.size + values.count(value => goal.distance(value) < bar) <= @quota() { return }
     @basis.unlock(worst)
   }
 }
@@ -377,7 +371,7 @@ fn Search.try_to_lock(edit self, take measured: Pair) {
   @candidates -= 1
   if @is_on_last_pair() { @start_afresh() }
   if @vacancies() == 0 and not @goal.trusts_start {
-    @lookout = Lookout.new([finished.value], estimate, @steps - @reopened_at)
+    @lookout.post([finished.value], @goal.distance(finished.value), estimate, @steps, step_calls: 1)
   }
 }
 
