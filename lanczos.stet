@@ -10,7 +10,7 @@ import ./src/goal { Goal }
 import ./src/mode_search { ModeSearch }
 import ./src/pair
 import ./src/request
-import ./src/search { Search }
+import ./src/search { ExtremeSearch }
 import ./src/structure
 
 pub type Request = request.Request
@@ -28,15 +28,15 @@ pub type Solution {
   pub readonly missing: Size,
   // The request's, or the last one that `set_tolerance` accepted.
   pub readonly tolerance: F64,
-  state: Search,
+  state: ExtremeSearch,
   product_count: Int = 0,
 }
   claim every found in @pairs {
     if found.is_converged { found.residual <= @tolerance }
   }
-  claim @missing == @state.goal.count - @pairs.count(found => found.is_converged)
-  claim @pairs.size <= @state.goal.count
-  claim if @state.goal.ranking is :from_end(end) { is_sorted_from(end, @pairs) }
+  claim @missing == @state.plan.goal.count - @pairs.count(found => found.is_converged)
+  claim @pairs.size <= @state.plan.goal.count
+  claim if @state.plan.goal.ranking is :from_end(end) { is_sorted_from(end, @pairs) }
 
 // Searches until it has the requested pairs, or has called `multiply` `budget` times.
 //
@@ -51,7 +51,7 @@ pub fn find<E>(
   claim (fails BadRequest) == not can_be_met(wanted, start)
   claim can_be_met(wanted, start) or pair.apply never called
   claim if succeeds {
-    identical(result.state.goal, Goal {
+    identical(result.state.plan.goal, Goal {
       count: wanted.count,
       ranking: :from_end(wanted.end),
       tolerance: wanted.tolerance,
@@ -70,10 +70,10 @@ pub fn find<E>(
     every found in result.pairs { pair.was_measured(found) }
   }
 
-  state = Search.new(start, wanted)
+  state = ExtremeSearch.new(start, wanted)
   var solution = Solution {
     pairs: [],
-    missing: state.missing(),
+    missing: state.plan.missing(),
     tolerance: wanted.tolerance,
     state,
   }
@@ -87,13 +87,15 @@ pub fn find<E>(
 pub fn Solution.resume<E>(edit self, multiply: fn([F64], edit [F64]) fails E, budget: Size)
     fails E | BadProduct {
   claim identical(@tolerance, old @tolerance)
-  claim identical(@state.goal, Goal { ..old @state.goal, tolerance: @tolerance })
+  claim identical(@state.plan.goal, Goal { ..old @state.plan.goal, tolerance: @tolerance })
   claim @products() <= old @products() + budget
   claim @products() == old @products() + pair.apply.calls.size
   claim if succeeds and @missing > 0 { @products() == old @products() + budget }
   claim if fails { identical(@pairs, old @pairs) and @missing == old @missing }
-  claim pair.are_measured(@state.basis.locked_pairs(), old @state.basis.locked_pairs())
-  claim if succeeds { pair.are_measured(@pairs, old @state.basis.locked_pairs()) }
+  claim pair.are_measured(@state.plan.basis.locked_pairs(), old @state.plan.basis.locked_pairs())
+  claim if succeeds {
+    pair.are_measured(@pairs, old @state.plan.basis.locked_pairs())
+  }
 
   // The search only hears of a new tolerance now, so a change that was taken back costs nothing.
   @state.set_tolerance(@tolerance)
@@ -101,11 +103,14 @@ pub fn Solution.resume<E>(edit self, multiply: fn([F64], edit [F64]) fails E, bu
   // The last products measure the unfinished pairs. That never takes more than half of the budget,
   // so even the smallest one makes progress.
   var left = budget
-  while @state.missing() > 0 and left > min(@state.guess_count(), budget / 2) {
+  while @state.plan.missing() > 0 and left > min(@state.plan.guess_count(), budget / 2) {
     // Each step spends exactly one product.
     invariant left >= 0 and @products() + left == old @products() + budget
     invariant pair.apply.calls.size + left == budget
-    invariant pair.are_measured(@state.basis.locked_pairs(), old @state.basis.locked_pairs())
+    invariant pair.are_measured(
+      @state.plan.basis.locked_pairs(),
+      old @state.plan.basis.locked_pairs(),
+    )
     decreases left
 
     @product_count += 1
@@ -113,12 +118,13 @@ pub fn Solution.resume<E>(edit self, multiply: fn([F64], edit [F64]) fails E, bu
     left -= 1
   }
 
-  guesses = @state.measure_guesses(multiply, edit @product_count, min(@state.guess_count(), left))
+  guesses =
+    @state.measure_guesses(multiply, edit @product_count, min(@state.plan.guess_count(), left))
   prove guesses.count(found => found.is_converged) == 0
-  converged = @state.converged().map(held => held.pair)
+  converged = @state.plan.converged().map(held => held.pair)
   prove converged.count(found => found.is_converged) == converged.size
-  @pairs = in_order(converged, guesses, @state.goal.ranking.order())
-  @missing = @state.missing()
+  @pairs = in_order(converged, guesses, @state.plan.goal.ranking.order())
+  @missing = @state.plan.missing()
 }
 
 // Gives the search another tolerance, for `resume` to go on with. A tighter one may put converged
@@ -137,8 +143,8 @@ pub fn Solution.set_tolerance(edit self, tolerance: F64) fails BadRequest {
 
   request.check_tolerance(tolerance)
   if tolerance < @tolerance {
-    pair.unmark_all_but(edit @pairs, @state.converged_at(tolerance))
-    @missing = @state.goal.count - @pairs.count(found => found.is_converged)
+    pair.unmark_all_but(edit @pairs, @state.plan.converged_at(tolerance, @state.kept_at(tolerance)))
+    @missing = @state.plan.goal.count - @pairs.count(found => found.is_converged)
   }
 
   @tolerance = tolerance
@@ -181,10 +187,10 @@ pub fn Solution.products(self) -> Int { @product_count }
 
 // How many vectors the basis holds now.
 pub fn Solution.basis_size(self) -> Int {
-  claim result <= (@state.goal.basis_limit else (2 * @state.goal.count + 20))
-  claim result >= @state.basis.locked.size + @state.basis.active.size
+  claim result <= (@state.plan.goal.basis_limit else (2 * @state.plan.goal.count + 20))
+  claim result >= @state.plan.basis.locked.size + @state.plan.basis.active.size
 
-  @state.basis.size()
+  @state.plan.basis.size()
 }
 
-internal spec fn Solution.locked(self) -> [Pair] { @state.basis.locked_pairs() }
+internal spec fn Solution.locked(self) -> [Pair] { @state.plan.basis.locked_pairs() }
