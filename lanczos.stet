@@ -7,10 +7,9 @@ part modes
 
 import ./src/basis
 import ./src/goal { Goal }
-import ./src/mode_search { ModeSearch }
 import ./src/pair
 import ./src/request
-import ./src/search { ExtremeSearch }
+import ./src/search { ExtremeSearch, ModeSearch }
 import ./src/structure
 
 pub type Request = request.Request

@@ -26,8 +26,8 @@ pub type Modes {
   claim every found in @pairs {
     if found.is_converged { found.residual <= @tolerance }
   }
-  claim @missing == @state.goal.count - @pairs.count(found => found.is_converged)
-  claim @pairs.size <= @state.goal.count
+  claim @missing == @state.plan.goal.count - @pairs.count(found => found.is_converged)
+  claim @pairs.size <= @state.plan.goal.count
   claim is_sorted_from(:smallest, @pairs)
 
 // Searches until it has the requested modes, or the budget is too small for another step. The
@@ -58,7 +58,7 @@ pub fn find_modes<E>(
   claim (fails BadTarget) == (is_possible and not wanted.target.is_finite())
   claim (is_possible and wanted.target.is_finite()) or structure.apply never called
   claim if succeeds {
-    identical(result.state.goal, Goal {
+    identical(result.state.plan.goal, Goal {
       count: wanted.count,
       ranking: :near(wanted.target),
       tolerance: wanted.tolerance,
@@ -74,11 +74,11 @@ pub fn find_modes<E>(
   }
 
   claim if succeeds {
-    every found in result.state.basis.locked_pairs() { pair.was_measured_as_mode(found) }
+    every found in result.state.plan.basis.locked_pairs() { pair.was_measured_as_mode(found) }
   }
 
   state = ModeSearch.new(start, wanted)
-  var modes = Modes { pairs: [], missing: state.missing(), tolerance: wanted.tolerance, state }
+  var modes = Modes { pairs: [], missing: state.plan.missing(), tolerance: wanted.tolerance, state }
   modes.resume(stiffness, mass, solve, budget)
   modes
 }
@@ -93,13 +93,16 @@ pub fn Modes.resume<E>(
   budget: Size,
 ) fails E | BadAnswer | MassNotPositiveDefinite {
   claim identical(@tolerance, old @tolerance)
-  claim identical(@state.goal, Goal { ..old @state.goal, tolerance: @tolerance })
+  claim identical(@state.plan.goal, Goal { ..old @state.plan.goal, tolerance: @tolerance })
   claim structure.apply.calls.size <= budget
   claim @calls().has_counted_since(old @calls())
   claim if fails { identical(@pairs, old @pairs) and @missing == old @missing }
-  claim pair.are_measured_as_modes(@state.basis.locked_pairs(), old @state.basis.locked_pairs())
+  claim pair.are_measured_as_modes(
+    @state.plan.basis.locked_pairs(),
+    old @state.plan.basis.locked_pairs(),
+  )
   claim if succeeds {
-    pair.are_measured_as_modes(@pairs, old @state.basis.locked_pairs())
+    pair.are_measured_as_modes(@pairs, old @state.plan.basis.locked_pairs())
   }
 
   @advance(
@@ -110,13 +113,16 @@ pub fn Modes.resume<E>(
 
 fn Modes.advance<E>(edit self, functions: fn(Function, [F64], edit [F64]) fails E, budget: Size) {
   claim identical(@tolerance, old @tolerance)
-  claim identical(@state.goal, Goal { ..old @state.goal, tolerance: @tolerance })
+  claim identical(@state.plan.goal, Goal { ..old @state.plan.goal, tolerance: @tolerance })
   claim structure.apply.calls.size <= budget
   claim @calls().has_counted_since(old @calls())
   claim if fails { identical(@pairs, old @pairs) and @missing == old @missing }
-  claim pair.are_measured_as_modes(@state.basis.locked_pairs(), old @state.basis.locked_pairs())
+  claim pair.are_measured_as_modes(
+    @state.plan.basis.locked_pairs(),
+    old @state.plan.basis.locked_pairs(),
+  )
   claim if succeeds {
-    pair.are_measured_as_modes(@pairs, old @state.basis.locked_pairs())
+    pair.are_measured_as_modes(@pairs, old @state.plan.basis.locked_pairs())
   }
 
   @state.set_tolerance(@tolerance)
@@ -124,25 +130,25 @@ fn Modes.advance<E>(edit self, functions: fn(Function, [F64], edit [F64]) fails 
   // Calls are kept back to measure the unfinished pairs, at the price of a step each. That's never
   // more than half of the budget, so any budget with room for a step makes one.
   limit = @calls().total() + budget
-  while @state.missing() > 0 {
+  while @state.plan.missing() > 0 {
     invariant @calls().has_counted_since(old @calls())
     invariant structure.apply.calls.size <= budget
     invariant pair.are_measured_as_modes(
-      @state.basis.locked_pairs(),
-      old @state.basis.locked_pairs(),
+      @state.plan.basis.locked_pairs(),
+      old @state.plan.basis.locked_pairs(),
     )
 
-    kept_back = min(@state.guess_count(), budget / 2 / basis.most_calls)
+    kept_back = min(@state.plan.guess_count(), budget / 2 / basis.most_calls)
     if @steps_until(limit) <= kept_back { break }
     @state.step(functions)
   }
 
-  guesses = @state.measure_guesses(functions, min(@state.guess_count(), @steps_until(limit)))
+  guesses = @state.measure_guesses(functions, min(@state.plan.guess_count(), @steps_until(limit)))
   prove guesses.count(found => found.is_converged) == 0
-  converged = @state.converged().map(held => held.pair)
+  converged = @state.plan.converged().map(held => held.pair)
   prove converged.count(found => found.is_converged) == converged.size
   @pairs = in_order(converged, guesses, :smallest)
-  @missing = @state.missing()
+  @missing = @state.plan.missing()
 }
 
 // Gives the search another tolerance, just as `Solution.set_tolerance` does.
@@ -159,8 +165,8 @@ pub fn Modes.set_tolerance(edit self, tolerance: F64) fails BadRequest {
 
   request.check_tolerance(tolerance)
   if tolerance < @tolerance {
-    pair.unmark_all_but(edit @pairs, @state.converged_at(tolerance))
-    @missing = @state.goal.count - @pairs.count(found => found.is_converged)
+    pair.unmark_all_but(edit @pairs, @state.plan.converged_at(tolerance, @state.kept_at(tolerance)))
+    @missing = @state.plan.goal.count - @pairs.count(found => found.is_converged)
   }
 
   @tolerance = tolerance
@@ -174,10 +180,10 @@ pub fn Modes.calls(self) -> Calls { @state.calls }
 
 // How many vectors the basis holds now.
 pub fn Modes.basis_size(self) -> Int {
-  claim result <= (@state.goal.basis_limit else (2 * @state.goal.count + 20))
-  claim result >= @state.basis.locked.size + @state.basis.active.size
+  claim result <= (@state.plan.goal.basis_limit else (2 * @state.plan.goal.count + 20))
+  claim result >= @state.plan.basis.locked.size + @state.plan.basis.active.size
 
-  @state.basis.size()
+  @state.plan.basis.size()
 }
 
-internal spec fn Modes.locked(self) -> [Pair] { @state.basis.locked_pairs() }
+internal spec fn Modes.locked(self) -> [Pair] { @state.plan.basis.locked_pairs() }

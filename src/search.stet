@@ -12,17 +12,20 @@
 // tightening.stet has the plan for a tighter tolerance. extreme_search.stet and mode_search.stet
 // call the user's functions, and have just what's different about each search.
 
-part tightening, extreme_search
+part tightening, extreme_search, mode_search
 
 import ./basis { Basis, Ritz }
 import ./crowding
 import ./goal { Goal }
 import ./lookout { Lookout }
-import ./pair { LockedPair, Pair }
+import ./pair { LockedPair, MeasuredMode, Pair }
 import ./polishing { Polishing }
-import ./request { Request }
+import ./request { ModeRequest, Request }
 import ./rounding { Rounding }
 import ./schedule { Schedule }
+import ./sides { Side, Sides }
+import ./structure { Calls, Function }
+import ./vectors
 
 pub type Plan {
   pub readonly goal: Goal,
@@ -56,7 +59,7 @@ pub type Plan {
       }
 
 // Whether a value is better than another, by more than half of the tolerance.
-internal spec fn beats(goal: Goal, value: F64, other: F64) -> Bool {
+spec fn beats(goal: Goal, value: F64, other: F64) -> Bool {
   match goal.ranking {
     :from_end(:largest) => value > other + goal.tolerance / 2.0
     :from_end(:smallest) => value < other - goal.tolerance / 2.0
