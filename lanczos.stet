@@ -91,10 +91,8 @@ pub fn Solution.resume<E>(edit self, multiply: fn([F64], edit [F64]) fails E, bu
   claim @products() == old @products() + pair.apply.calls.size
   claim if succeeds and @missing > 0 { @products() == old @products() + budget }
   claim if fails { identical(@pairs, old @pairs) and @missing == old @missing }
-  claim pair.are_measured(@state.plan.basis.locked_pairs(), old @state.plan.basis.locked_pairs())
-  claim if succeeds {
-    pair.are_measured(@pairs, old @state.plan.basis.locked_pairs())
-  }
+  claim pair.are_measured(@locked(), old @locked())
+  claim if succeeds { pair.are_measured(@pairs, old @locked()) }
 
   // The search only hears of a new tolerance now, so a change that was taken back costs nothing.
   @state.set_tolerance(@tolerance)
@@ -106,10 +104,7 @@ pub fn Solution.resume<E>(edit self, multiply: fn([F64], edit [F64]) fails E, bu
     // Each step spends exactly one product.
     invariant left >= 0 and @products() + left == old @products() + budget
     invariant pair.apply.calls.size + left == budget
-    invariant pair.are_measured(
-      @state.plan.basis.locked_pairs(),
-      old @state.plan.basis.locked_pairs(),
-    )
+    invariant pair.are_measured(@locked(), old @locked())
     decreases left
 
     @product_count += 1

@@ -74,7 +74,7 @@ pub fn find_modes<E>(
   }
 
   claim if succeeds {
-    every found in result.state.plan.basis.locked_pairs() { pair.was_measured_as_mode(found) }
+    every found in result.locked() { pair.was_measured_as_mode(found) }
   }
 
   state = ModeSearch.new(start, wanted)
@@ -97,33 +97,8 @@ pub fn Modes.resume<E>(
   claim structure.apply.calls.size <= budget
   claim @calls().has_counted_since(old @calls())
   claim if fails { identical(@pairs, old @pairs) and @missing == old @missing }
-  claim pair.are_measured_as_modes(
-    @state.plan.basis.locked_pairs(),
-    old @state.plan.basis.locked_pairs(),
-  )
-  claim if succeeds {
-    pair.are_measured_as_modes(@pairs, old @state.plan.basis.locked_pairs())
-  }
-
-  @advance(
-    (function, x, edit y) => structure.call_named(stiffness, mass, solve, function, x, edit y),
-    budget,
-  )
-}
-
-fn Modes.advance<E>(edit self, functions: fn(Function, [F64], edit [F64]) fails E, budget: Size) {
-  claim identical(@tolerance, old @tolerance)
-  claim identical(@state.plan.goal, Goal { ..old @state.plan.goal, tolerance: @tolerance })
-  claim structure.apply.calls.size <= budget
-  claim @calls().has_counted_since(old @calls())
-  claim if fails { identical(@pairs, old @pairs) and @missing == old @missing }
-  claim pair.are_measured_as_modes(
-    @state.plan.basis.locked_pairs(),
-    old @state.plan.basis.locked_pairs(),
-  )
-  claim if succeeds {
-    pair.are_measured_as_modes(@pairs, old @state.plan.basis.locked_pairs())
-  }
+  claim pair.are_measured_as_modes(@locked(), old @locked())
+  claim if succeeds { pair.are_measured_as_modes(@pairs, old @locked()) }
 
   @state.set_tolerance(@tolerance)
 
@@ -133,17 +108,19 @@ fn Modes.advance<E>(edit self, functions: fn(Function, [F64], edit [F64]) fails 
   while @state.plan.missing() > 0 {
     invariant @calls().has_counted_since(old @calls())
     invariant structure.apply.calls.size <= budget
-    invariant pair.are_measured_as_modes(
-      @state.plan.basis.locked_pairs(),
-      old @state.plan.basis.locked_pairs(),
-    )
+    invariant pair.are_measured_as_modes(@locked(), old @locked())
 
     kept_back = min(@state.plan.guess_count(), budget / 2 / basis.most_calls)
     if @steps_until(limit) <= kept_back { break }
-    @state.step(functions)
+    @state.step(
+      (function, x, edit y) => structure.call_named(stiffness, mass, solve, function, x, edit y)
+    )
   }
 
-  guesses = @state.measure_guesses(functions, min(@state.plan.guess_count(), @steps_until(limit)))
+  guesses = @state.measure_guesses(
+    (function, x, edit y) => structure.call_named(stiffness, mass, solve, function, x, edit y),
+    min(@state.plan.guess_count(), @steps_until(limit)),
+  )
   prove guesses.count(found => found.is_converged) == 0
   converged = @state.plan.converged().map(held => held.pair)
   prove converged.count(found => found.is_converged) == converged.size

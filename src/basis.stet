@@ -125,6 +125,8 @@ pub fn Basis.start_from_noise(edit self) {
 pub fn Basis.lock_first(edit self, take finished: Pair, estimate: F64) {
   require @active.size >= 1
 
+  claim identical(@locked, old @locked + [LockedPair { pair: old finished, estimate }])
+
   _ = @active.remove(0)
   _ = @coupling.remove(0)
   _ = @projection.remove(0)

@@ -109,6 +109,8 @@ pub fn refine<E>(
 pub fn Basis.lock_refined(edit self, take finished: Pair, estimate: F64, mass_product: [F64]) {
   require @active.size >= 1
 
+  claim identical(@locked, old @locked + [LockedPair { pair: old finished, estimate }])
+
   cos = vectors.dot(@active[0], mass_product)
   var halfway = copy finished.vector
   vectors.add_multiple(edit halfway, (1.0).copysign(cos), @active[0])

@@ -251,6 +251,12 @@ pub fn ModeSearch.set_tolerance(edit self, tolerance: F64) {
 }
 
 fn ModeSearch.tighten(edit self, tolerance: F64) {
+  proved require not (tolerance >= @plan.goal.tolerance)
+
+  claim identical(@plan.goal, old @plan.goal)
+    and @plan.basis.has_locked_nothing_since(old @plan.basis)
+  claim can_stay_locked(@plan.basis.locked, @plan.goal.at(tolerance))
+
   kept = @kept_at(tolerance)
   threshold = @plan.goal.at(tolerance).locking_threshold()
   @aim = min(@aim, tolerance)

@@ -61,7 +61,7 @@ pub type Plan {
 // Whether a value is better than another, by more than half of the tolerance.
 spec fn beats(goal: Goal, value: F64, other: F64) -> Bool {
   match goal.ranking {
-    :from_end(:largest) => value > other + goal.tolerance / 2.0
+    :from_end(:largest) => -value < -other - goal.tolerance / 2.0
     :from_end(:smallest) => value < other - goal.tolerance / 2.0
     :near(target) => (value - target).abs() < (other - target).abs() - goal.tolerance / 2.0
   }

@@ -14,6 +14,11 @@ fn Plan.kept_at(
   harmless_for: pure fn(F64) -> F64,
   error_of: pure fn(LockedPair) -> F64,
 ) -> Size {
+  claim result <= @basis.locked.size
+  claim if not (tolerance >= @goal.tolerance) {
+    can_stay_locked(@basis.locked[..result], @goal.at(tolerance))
+  }
+
   locked = @basis.locked[..]
   if tolerance >= @goal.tolerance { return locked.size }
 
@@ -39,6 +44,8 @@ pub fn Plan.converged_at(self, tolerance: F64, kept: Size) -> [LockedPair] {
 
 // Unlocks all but the first few pairs, and returns a blend of them and the guesses to start from.
 fn Plan.reopen(edit self, kept: Size, guesses: [Ritz], threshold: F64) -> List<F64> {
+  claim identical(@goal, old @goal) and identical(@basis.locked, (old @basis.locked)[..kept])
+
   // The fresh search will be made again, so the lookout only gets a share of what's still to come.
   if kept + 1 < @goal.count { @lookout.count_from(@steps) }
   @polishing.forget_residual()
@@ -47,4 +54,13 @@ fn Plan.reopen(edit self, kept: Size, guesses: [Ritz], threshold: F64) -> List<F
 
 fn Plan.recheck_candidates(edit self, threshold: F64) {
   @candidates = @count_converged(@ranked()[..@candidates], threshold)
+}
+
+// Whether the pairs meet a goal's tolerance, and if they're all that it asks for, the last one
+// beats none of the others.
+spec fn can_stay_locked(locked: [LockedPair], goal: Goal) -> Bool {
+  (every held in locked { held.pair.residual <= goal.tolerance })
+    and (locked.size != goal.count or every i in 0..locked.size - 1 {
+      not beats(goal, locked[locked.size - 1].pair.value, locked[i].pair.value)
+    })
 }
