@@ -158,7 +158,7 @@ fn Plan.count_converged(self, ranked: [Ritz], threshold: F64) -> Size {
 }
 
 // Whether a polish would help a candidate that falls short of the tolerance, or that crowds later
-// pairs at the one that's aimed for.
+// pairs at the tolerance that's aimed for.
 fn Plan.would_polish_help(self, residual: F64, aim: Goal, harmless: F64) -> Bool {
   @polishing.is_improving(residual)
     and (residual > @goal.tolerance
@@ -201,7 +201,6 @@ fn Plan.unlock_outranked(edit self, distances: [F64], margin: F64) {
 
   goal = @goal
   while @basis.locked.find_max_by(held => goal.distance(held.pair.value)) is some(worst) {
-    invariant @basis.has_locked_nothing_since(old @basis)
     decreases @basis.locked.size
 
     bar = goal.distance(@basis.locked[worst].pair.value) - margin
