@@ -26,11 +26,13 @@ pub fn Ranking.ritz_distance(self, ritz: Ritz) -> F64 {
   }
 }
 
-pub fn Ranking.best_first(self, ritz_pairs: [Ritz]) -> List<Ritz> {
+pub fn Ranking.best_first(self, take ritz_pairs: List<Ritz>) -> List<Ritz> {
   match self {
-    :from_end(_) => ritz_pairs.sorted_by(ritz => @distance(ritz.value))
-    :near(_) => ritz_pairs.sorted_by(ritz => -ritz.value.abs())
+    :from_end(_) => ritz_pairs.sort_by(ritz => @distance(ritz.value))
+    :near(_) => ritz_pairs.sort_by(ritz => -ritz.value.abs())
   }
+
+  ritz_pairs
 }
 
 // The residual that a Ritz pair would be measured with, apart from rounding. A mode is refined
